@@ -1,0 +1,88 @@
+// Handles one connection: it reads the player's lines, and sends what their table has for them.
+import net
+import tasks
+import server/listener { Connection }
+import ./command { Command, Mistake }
+import ./reunion { Seat }
+import ./room { JoinRefusal }
+import ./words
+
+const max_line_size = 256
+const seated_idle_timeout = 1h  // This is long enough to watch the slowest game in silence.
+
+pub const options: listener.Options = listener.Options {
+  idle_timeout: 5m,
+  read_timeout: 5m,
+  shutdown_timeout: 4s,
+  files_per_connection: 0,
+  memory_per_connection: 128 << 10,
+  limits: tasks.Limits { cpu: :per_slice(10s), memory: 4 << 20 },
+}
+
+pub fn handle_connection(edit connection: Connection) {
+  connection.send("{words.greeting}\n")
+  seat = find_seat(edit connection) else return connection.send("{words.farewell}\n")
+  connection.idle_timeout = seated_idle_timeout
+  loop {
+    outbox = seat.take_output()
+    connection.send(outbox.text)
+    if outbox.is_last { return }
+
+    connection.mark_idle()
+    command = next_command(edit connection, seat) catch Mistake(mistake) {
+      seat.change((edit room) => room.tell(seat.name, words.explain_mistake(mistake)))
+      continue
+    }
+
+    if command is some(given) { seat.change((edit room) => room.run(seat.name, given)) }
+  }
+}
+
+// Talks to a newcomer until they've sat down. Returns none if they quit instead.
+fn find_seat(edit connection: Connection) -> Seat? {
+  loop {
+    connection.mark_idle()
+    line = connection.read_line(max_line_size)
+    reply = {
+      match command.parse(line) else continue {
+        :join(table_name, name) => return reunion.join(table_name, name)
+        :quit => return none
+        else => words.not_seated
+      }
+    } catch e {
+      match e {
+        Mistake(mistake) => words.explain_mistake(mistake)
+        JoinRefusal(refusal) => words.explain_join_refusal(refusal)
+      }
+    }
+
+    connection.send("{reply}\n")
+  }
+}
+
+// Returns none for a blank line, or if there's output to send first.
+fn next_command(edit connection: Connection, seat: Seat) -> Command? {
+  line = connection.read_line_or(
+    max_line_size,
+    seat.notify(),
+    () => seat.has_output(),
+  ) catch :too_long {
+    connection.skip_line()
+    fail Mistake.line_too_long
+  }
+
+  command.parse(try line)
+}
+
+// The listener calls this whenever a connection ends, unless handle_connection returned normally.
+pub fn send_goodbye(socket: net.Conn, reason: listener.EndReason) {
+  message = match reason {
+    :full => words.server_full
+    :draining => words.server_stopping
+    :idle => words.idle_too_long
+    :too_long => words.explain_mistake(:line_too_long)
+    :stopped(_) | :closed | :aborted => return
+  }
+
+  _ = Net.write(socket, "{message}\n")
+}

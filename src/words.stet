@@ -1,0 +1,41 @@
+// What the server says outside a game's own story. A message has no newline at its end.
+import ./command { Mistake }
+import ./name { Name, max_name_size }
+import ./room { JoinRefusal }
+
+pub const greeting = """
+  ><(((('>   IT WAS THIS BIG   <'))))><
+  Welcome to the family reunion. To sit down, type: join TABLE NAME
+  Friends who name the same table play together.
+  """
+
+pub const farewell = "Goodbye, and tight lines."
+pub const not_seated = "! Sit down first: join TABLE NAME"
+pub const already_seated = "! You already have a seat."
+pub const too_far_behind = "You fell too far behind. Goodbye."
+pub const server_full = "The reunion is full. Try again later."
+pub const server_stopping = "The reunion is closing. Goodbye."
+pub const idle_too_long = "You dozed off. Goodbye."
+
+pub fn welcome(name: Name, guests: [Name]) -> Text { "Welcome, {name}. {guest_list(guests)}" }
+
+pub fn guest_list(guests: [Name]) -> Text { "At the table: {guests.join(", ")}." }
+
+pub fn arrival(name: Name) -> Text { "{name} pulls up a chair." }
+
+pub fn departure(name: Name) -> Text { "{name} has gone home." }
+
+pub fn explain_mistake(mistake: Mistake) -> Text {
+  match mistake {
+    :unknown_command => "! That isn't a command."
+    :bad_join => "! Type: join TABLE NAME (each up to {max_name_size} of a-z, 0-9, - and _)"
+    :line_too_long => "! That line is too long."
+  }
+}
+
+pub fn explain_join_refusal(refusal: JoinRefusal) -> Text {
+  match refusal {
+    :name_taken => "! Someone at that table has that name."
+    :table_full => "! That table is full."
+  }
+}
