@@ -1,0 +1,7 @@
+// Values that the tests of several modules use.
+import ./family { Family }
+
+// These are the habits of Ada, Bert, Cora, Doug and Edie.
+pub const sample_family = Family {
+  habits: [:doubles, :rounds_to_ten, :tops_last_fish, :adds_five, :adds_last_digit],
+}
