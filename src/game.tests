@@ -1,0 +1,63 @@
+import ./family { Story, Tale }
+import ./fixtures { sample_deal }
+
+fn new_game(names: [Name]) -> Game { Game(names, sample_deal) }
+
+fn Game.last_event(self, viewer: Name = "onlooker") -> Event {
+  @events_seen_by(viewer).last() else panic("a game begins with an event")
+}
+
+fn Game.whisper_anything(edit self, name: Name) { @tell(name, :whisper, 12, [:ada, :bert]) }
+
+test "players take turns in order, and a crowd gets fewer" {
+  (count, rounds) = each((1, 4), (2, 4), (3, 3), (4, 3), (5, 2), (6, 2))
+  names = List.filled_by(count, i => Name("p{i}"))
+  var game = new_game(names)
+  for round in 0..rounds {
+    for name in names {
+      expect game.last_event() == :turn_began(name, rounds - round, 20)
+      game.whisper_anything(name)
+    }
+  }
+
+  expect game.whisper_anything("p0") fails :telling_is_over
+}
+
+test "nobody takes another's turn" {
+  var game = new_game(["ann", "bob"])
+  expect game.whisper_anything("bob") fails :not_your_turn
+  expect game.whisper_anything("cy") fails :not_playing
+}
+
+test "others see who heard a whisper, but not the catch or the tale" {
+  var game = new_game(["ann", "bob"])
+  story = Story { caught: 12, tale: Tale { chain: [:ada, :bert], last_fish: 20, length: 30 } }
+
+  game.whisper_anything("ann")
+  expect game.events_seen_by("ann").has(:whispered("ann", story))
+  expect game.events_seen_by(each("bob", "cy"))[2] == :overheard("ann", [:ada, :bert])
+
+  game.leave("ann")
+  expect game.events_seen_by("ann")[2] == :overheard("ann", [:ada, :bert])
+}
+
+test "the fish to top is the last one that was shared" {
+  var game = new_game(["ann"])
+  game.tell("ann", :share, 20, [:ada, :doug])
+  game.tell("ann", :whisper, 60, [:ada, :doug])
+  game.tell("ann", :share, 1, [:doug, :cora])
+  expect game.last_event() == :turn_began("ann", 1, 46)
+}
+
+test "a player who leaves gives up their turns, and the last one ends the game" {
+  var game = new_game(["ann", "bob", "cy"])
+  game.leave("bob")
+  expect game.event_count() == 2
+  game.leave("ann")
+  expect game.last_event() is :turn_began("cy", 3, _)
+  game.whisper_anything("cy")
+  expect game.last_event() is :turn_began("cy", 2, _)
+  game.leave("cy")
+  expect game.last_event() == :abandoned
+  expect game.is_over()
+}
