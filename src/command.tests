@@ -1,6 +1,20 @@
 expect parse("  JOIN  Porch Ann_2 ") == :join("porch", "ann_2")
 expect parse(" \t") is none
 expect parse("dance") fails :unknown_command
+expect parse("share 60 Bert ada") == :tell(:share, 60, [:bert, :ada])
+expect parse("whisper 1 e d c b a") == :tell(:whisper, 1, [:edie, :doug, :cora, :bert, :ada])
+expect parse("share 12 ada zed") fails :bad_relative
+expect parse("share 12 ada berta") fails :bad_relative
+expect parse("share") fails :bad_catch
+
+test "a catch is a whole number from 1 to 60" {
+  length = each("0", "-1", "61", "1.5", "big", "99999999999999999999")
+  expect parse("share {length} ada bert") fails :bad_catch
+}
+
+test "a chain needs two tellers or more, each just once" {
+  expect parse("share 12 {each("", "ada", "ada a", "a b c d e a")}") fails :bad_chain
+}
 
 test "a name is short and has only plain characters" {
   name = each("", "two words", "a:b", "\x1b[2j", "zoë", "a".repeat(17))

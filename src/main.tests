@@ -23,6 +23,17 @@ fn seat(table_name: Str, players: [Str]) {
   for player in players { _ = receive(player) }
 }
 
+// Seats ann and bob and starts a game. Returns their names in the order of play.
+fn start_for_two() -> (Str, Str) {
+  seat("porch", ["ann", "bob"])
+  opening = send("ann", "start\n")
+  expect opening.contains("=== The reunion begins ===")
+  expect receive("bob").contains(">> Your turn") != opening.contains(">> Your turn")
+  if opening.contains(">> Your turn") { ("ann", "bob") } else { ("bob", "ann") }
+}
+
+fn first_line(text: Str) -> Str { text.cut('\n').0 }
+
 test "guests hear who comes to their table and who leaves, and nothing of other tables" {
   with_server(() => {
     expect receive("ann") == "{words.greeting}\n"
@@ -83,5 +94,43 @@ test "a shutdown says goodbye, and doesn't wait for an idle guest" {
     expect since.exit_codes() == [0]
     expect checkpoint().at - since.at < 1000
     expect receive("ann") == "The reunion is closing. Goodbye.\n"
+  })
+}
+
+test "a whisper is heard by one player, and a share by the whole table" {
+  with_server(() => {
+    (first, second) = start_for_two()
+    expect send(second, "share 17 ada bert\n") == "! It isn't your turn.\n"
+    expect send(first, "whisper 17 ada bert\n").starts_with("You whisper: 17 > Ada > Bert > ")
+    expect first_line(receive(second)) == "{first} whispers: ? > Ada > Bert > ?"
+
+    shared = send(second, "share 9 c d e\n")
+    expect shared.starts_with("{second} shares: 9 > Cora > Doug > Edie > ")
+    expect first_line(receive(first)) == first_line(shared)
+  })
+}
+
+test "a latecomer watches, and plays in the next game" {
+  with_server(() => {
+    _ = start_for_two()
+    expect send("cy", "join porch cy\n").ends_with("{words.watching}\n")
+    expect send("cy", "start\n") == "! A game is already under way.\n"
+    expect send("cy", "share 17 a b\n") == "! You're only watching this game.\n"
+
+    close("ann")
+    close("bob")
+    wait(1s)
+    expect receive("cy").ends_with("so the game is off.\n{words.how_to_start}\n")
+    expect send("cy", "share 17 a b\n") == "! No game is under way. Type: start\n"
+    expect send("cy", "start\n").contains("Players: cy. Each has 4 turns.")
+  })
+}
+
+test "when everyone types start at once, one game begins" {
+  with_server(() => {
+    seat("porch", ["p0", "p1", "p2"])
+    replies = simulate(only: [], () => tasks.map_index(3, i => send("p{i}", "start\n")))
+    expect replies.all(reply => reply.count("The reunion begins") == 1)
+    expect replies.count(reply => reply.contains(words.game_under_way)) == 2
   })
 }

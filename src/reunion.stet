@@ -1,5 +1,6 @@
 // The tables that all connections share. A change runs on a draft, so if it fails or panics, the
 // table stays as it was and the other connections carry on.
+import clock { Rerunnable }
 import shared_state { SharedState, Table, Visitor }
 import tasks
 import ./name { Name }
@@ -26,7 +27,9 @@ pub fn join(table_name: Name, name: Name) -> Seat {
 
 fn leave(table_name: Name, name: Name) { change_room(table_name, (edit room) => room.leave(name)) }
 
-pub fn Seat.change(self, change: pure fn(edit Room)) { change_room(@table_name, change) }
+pub fn Seat.change(self, change: pure fn(edit Room) allowing Rerunnable) {
+  change_room(@table_name, change)
+}
 
 // This is woken whenever there may be output for the seat.
 pub fn Seat.notify(self) -> tasks.Notify { table_changed.derive_from_text(@table_name) }
@@ -44,7 +47,7 @@ pub fn Seat.take_output(self) -> Outbox {
 
 // Changes a table and wakes its guests. It sets up a table that's new, and clears an empty one
 // away.
-fn change_room<E>(table_name: Name, change: pure fn(edit Room) fails E) {
+fn change_room<E>(table_name: Name, change: pure fn(edit Room) fails E allowing Rerunnable) {
   shared_state.change(Shared, (reunion, tx) => {
     edit room = reunion.rooms.get_or_insert(table_name, Room())
     change(edit room)

@@ -1,6 +1,10 @@
-// One table at the reunion: who sits there, and what each of them has yet to be sent.
+// One table at the reunion: who sits there, their game, and what each has yet to be sent.
+import random
 import ./command { Command }
+import ./deal { Deal }
+import ./game { Game, Refusal }
 import ./name { Name }
+import ./narration
 import ./words
 
 pub const max_guests = 6
@@ -11,7 +15,10 @@ pub data Outbox { text: Text = "", is_last: Bool = false }
 
 pub type JoinRefusal = name_taken | table_full
 
-pub type Room { guests: Map<Name, Outbox> = Map() }
+pub type Room {
+  guests: Map<Name, Outbox> = Map(),
+  game: Game? = none,  // A game is dropped as soon as it's over.
+}
   claim @guests.size <= max_guests
 
 pub fn Room.new() -> Room { Room {} }
@@ -24,6 +31,7 @@ pub fn Room.join(edit self, name: Name) {
   @tell_everyone(words.arrival(name))
   @guests[name] = Outbox {}
   @tell(name, words.welcome(name, @guests.keys()))
+  @tell(name, if @game is none { words.how_to_start } else { words.watching })
 }
 
 // Does nothing if the guest has already left.
@@ -31,16 +39,56 @@ pub fn Room.leave(edit self, name: Name) {
   if not @guests.has(name) { return }
   @guests.retain((guest, _) => guest != name)
   @tell_everyone(words.departure(name))
+  if @game is not none { @play((edit game) => game.leave(name)) }
 }
 
 pub fn Room.run(edit self, name: Name, command: Command) {
   match command {
     :join(_, _) => @tell(name, words.already_seated)
+    :start => @start(name)
+    :tell(voice, caught, chain) =>
+      @make_move(name, (edit game) => game.tell(name, voice, caught, chain))
     :who => @tell(name, words.guest_list(@guests.keys()))
     :quit => {
       @tell(name, words.farewell)
       @guests[name].is_last = true
     }
+  }
+}
+
+fn Room.start(edit self, starter: Name) {
+  if @game is not none { return @tell(starter, words.game_under_way) }
+  var rng = random.new(Random.bytes(8).load_le64(0)), players = @guests.keys()
+  rng.shuffle(edit players)
+  @game = Game(players, Deal.draw(edit rng))
+  @announce_events(from: 0)
+}
+
+// Makes a guest's move, or tells them why they can't.
+fn Room.make_move(edit self, name: Name, move: fn(edit Game) fails Refusal) {
+  if @game is none { return @tell(name, words.no_game) }
+  @play(move) catch refusal { @tell(name, words.explain_refusal(refusal)) }
+}
+
+// Changes the game that's under way, and tells everyone what came of it.
+fn Room.play<E>(edit self, change: fn(edit Game) fails E) {
+  edit game = @game else panic("a game is under way")
+  known = game.event_count()
+  change(edit game)
+  @announce_events(from: known)
+}
+
+fn Room.announce_events(edit self, from: Size) {
+  game = @game else panic("a game is under way")
+  for name in @guests.keys() {
+    for event in game.events_seen_by(name, from) {
+      @guests[name].add(narration.narrate(event, name))
+    }
+  }
+
+  if game.is_over() {
+    @game = none
+    @tell_everyone(words.how_to_start)
   }
 }
 

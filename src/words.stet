@@ -1,5 +1,7 @@
 // What the server says outside a game's own story. A message has no newline at its end.
 import ./command { Mistake }
+import ./family { Relative, max_catch, min_tellers }
+import ./game { Refusal }
 import ./name { Name, max_name_size }
 import ./room { JoinRefusal }
 
@@ -12,6 +14,10 @@ pub const greeting = """
 pub const farewell = "Goodbye, and tight lines."
 pub const not_seated = "! Sit down first: join TABLE NAME"
 pub const already_seated = "! You already have a seat."
+pub const how_to_start = "When everyone is here, type: start"
+pub const watching = "A game is under way. You can watch, and play in the next one."
+pub const no_game = "! No game is under way. Type: start"
+pub const game_under_way = "! A game is already under way."
 pub const too_far_behind = "You fell too far behind. Goodbye."
 pub const server_full = "The reunion is full. Try again later."
 pub const server_stopping = "The reunion is closing. Goodbye."
@@ -29,6 +35,9 @@ pub fn explain_mistake(mistake: Mistake) -> Text {
   match mistake {
     :unknown_command => "! That isn't a command."
     :bad_join => "! Type: join TABLE NAME (each up to {max_name_size} of a-z, 0-9, - and _)"
+    :bad_catch => "! Begin with a catch of 1 to {max_catch} inches, as in: share 17 ada bert"
+    :bad_relative => "! The relatives are {Relative.all.map(each => each.short_name).join(", ")}."
+    :bad_chain => "! Name {min_tellers} or more relatives, each just once, as in: share 17 ada bert"
     :line_too_long => "! That line is too long."
   }
 }
@@ -37,5 +46,13 @@ pub fn explain_join_refusal(refusal: JoinRefusal) -> Text {
   match refusal {
     :name_taken => "! Someone at that table has that name."
     :table_full => "! That table is full."
+  }
+}
+
+pub fn explain_refusal(refusal: Refusal) -> Text {
+  match refusal {
+    :not_playing => "! You're only watching this game."
+    :not_your_turn => "! It isn't your turn."
+    :telling_is_over => "! It's too late for that. Grandfather's fish has arrived."
   }
 }

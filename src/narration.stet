@@ -1,0 +1,55 @@
+// Puts a game's events into words. A message has no newline at its end.
+import ./event { Event }
+import ./family { Chain, Relative, Story, max_catch, min_tellers }
+import ./habit { Habit, Length }
+import ./name { Name }
+
+// The event has to be one that the viewer may see.
+pub fn narrate(event: Event, viewer: Name) -> Text {
+  match event {
+    :began(players, turns_each, last_fish) => opening(players, turns_each, last_fish)
+    :turn_began(player, turns_left, last_fish) => {
+      if player == viewer { turn_prompt(turns_left, last_fish) } else { "It's {player}'s turn." }
+    }
+    :shared(player, story) => "{player} shares: {story_line(story)}"
+    :whispered(_, story) => "You whisper: {story_line(story)}"
+    :overheard(player, chain) => "{player} whispers: ? > {chain_line(chain)} > ?"
+    :abandoned => "Every player has gone home, so the game is off."
+  }
+}
+
+fn opening(players: [Name], turns_each: Int, last_fish: Length) -> Text {
+  """
+
+    === The reunion begins ===
+    {cast()}
+    Players: {players.join(", ")}. Each has {turns_each} turns.
+    Someone by the grill mentions a {last_fish}-inch bass.
+    """
+}
+
+fn cast() -> Text {
+  """
+    {Relative.all.map(relative => relative.title).join(", ")}:
+    each stretches a fish in a different one of these ways, all game long.
+    {Habit.all.map(habit => "  - {habit.description}").join("\n")}
+    """
+}
+
+fn turn_prompt(turns_left: Int, last_fish: Length) -> Text {
+  """
+    >> Your turn ({turns_left} left). The last fish mentioned was {inches(last_fish)}.
+       Send a catch of 1 to {max_catch} inches through {min_tellers} or more relatives:
+       whisper 17 ada bert (only you hear it), or share 17 ada bert
+    """
+}
+
+// The last fish is given too, since a tale can't be checked later without it.
+fn story_line(story: Story) -> Text {
+  tale = story.tale
+  "{story.caught} > {chain_line(tale.chain)} > {tale.length} (last fish: {tale.last_fish})"
+}
+
+fn chain_line(chain: Chain) -> Text { chain.map(teller => teller.short_name).join(" > ") }
+
+fn inches(length: Length) -> Text { length.with_noun("inch", "inches") }
