@@ -42,6 +42,8 @@ pub fn Family.habit_of(self, relative: Relative) -> Habit { @habits[Int(relative
 
 // Habits apply in the order of telling: the last teller stretches what the earlier ones made.
 pub spec fn retold(family: Family, tellers: [Relative], start: Int, last_fish: Int) -> Int {
+  claim if start >= 1 { result >= start }
+
   last = tellers.last() else return start
   heard = retold(family, tellers[..tellers.size - 1], start, last_fish)
   stretched(family.habit_of(last), heard, last_fish)
@@ -58,7 +60,7 @@ pub fn Family.retell(self, tellers: [Relative], start: Length, last_fish: Length
 
   var length: Length = start
   for at, teller in tellers {
-    invariant length == retold(self, tellers[..at], start, last_fish) and length >= start
+    invariant length == retold(self, tellers[..at], start, last_fish)
 
     length = @habit_of(teller).stretch(length, last_fish)
   }
