@@ -1,17 +1,26 @@
 // Reads the lines that players type.
 import ./family { Catch, Chain, Relative }
 import ./game { Voice }
+import ./habit { Length }
 import ./name { Name }
 
 pub type Command =
   | join(table_name: Name, name: Name)
   | start
   | tell(voice: Voice, caught: Catch, chain: Chain)
+  | bid(length: Length)
   | who
   | quit
 
 // Why a line isn't a command.
-pub type Mistake = unknown_command | bad_join | bad_catch | bad_relative | bad_chain | line_too_long
+pub type Mistake =
+  | unknown_command
+  | bad_join
+  | bad_catch
+  | bad_relative
+  | bad_chain
+  | bad_bid
+  | line_too_long
 
 // Returns none for a blank line. Capital letters are read as small ones.
 pub fn parse(line: [u8]) -> Command? {
@@ -24,6 +33,8 @@ pub fn parse(line: [u8]) -> Command? {
     ["start"] => :start
     ["whisper", ..] => parse_telling(:whisper, words[1..])
     ["share", ..] => parse_telling(:share, words[1..])
+    ["bid", length] => :bid(parse_length(length) else fail Mistake.bad_bid)
+    ["bid", ..] => fail Mistake.bad_bid
     ["who"] => :who
     ["quit"] => :quit
     else => fail Mistake.unknown_command
@@ -32,9 +43,11 @@ pub fn parse(line: [u8]) -> Command? {
 
 fn parse_name(word: Str) -> Name { Name.of(word) else fail Mistake.bad_join }
 
+fn parse_length(word: Str) -> Length? { Length.of(try word.to_int()) }
+
 fn parse_telling(voice: Voice, words: [Str]) -> Command {
   [length, ..] = words else fail Mistake.bad_catch
-  caught = Catch.of(length.to_int() else fail Mistake.bad_catch) else fail Mistake.bad_catch
+  caught = Catch.of(parse_length(length) else fail Mistake.bad_catch) else fail Mistake.bad_catch
   chain = Chain.of(words[1..].map(parse_relative)) else fail Mistake.bad_chain
   :tell(voice, caught, chain)
 }

@@ -12,6 +12,11 @@ test "a catch is a whole number from 1 to 60" {
   expect parse("share {length} ada bert") fails :bad_catch
 }
 
+test "a bid is any whole number of inches" {
+  expect parse("bid 1000") == :bid(1000)
+  expect parse("bid {each("", "0", "-4", "2.5", "1 2", "99999999999999999999")}") fails :bad_bid
+}
+
 test "a chain needs two tellers or more, each just once" {
   expect parse("share 12 {each("", "ada", "ada a", "a b c d e a")}") fails :bad_chain
 }

@@ -2,20 +2,29 @@
 // read them, so nothing outside this module can reach a secret.
 import ./deal { Deal }
 import ./event { Event }
-import ./family { Catch, Chain, Family, produces }
+import ./family { Catch, Chain, Family, Story, produces }
+import ./grandfather { Candidates }
 import ./habit { Length }
 import ./name { Name }
 
 pub type Voice = whisper | share
 
-pub type Refusal = not_playing | not_your_turn | telling_is_over
+pub type Refusal =
+  | not_playing
+  | not_your_turn
+  | telling_is_over
+  | too_early_to_bid
+  | already_bid
+  | bidding_is_over
 
-type Phase = telling | over
+// The Story is Grandfather's.
+type Phase = telling | bidding(Story) | over
 
-data Player { shares: Int = 0 }
+data Player { shares: Int = 0, bid: Length? = none }
 
 pub type Game {
   family: Family,
+  candidates: Candidates,
   players: Map<Name, Player>,  // Whoever leaves is removed.
   turns: List<Name>,           // The turns that are left, starting with the current one.
   last_fish: Length,
@@ -30,7 +39,7 @@ pub type Game {
 spec fn is_true_of(family: Family, event: Event) -> Bool {
   match event {
     :shared(_, story) | :whispered(_, story) => produces(family, story.caught, story.tale)
-    :began(_, _, _) | :turn_began(_, _, _) | :overheard(_, _) | :abandoned => true
+    else => true
   }
 }
 
@@ -49,6 +58,7 @@ pub fn Game.new(names: [Name], deal: Deal) -> Game {
 
   var game = Game {
     family: deal.family,
+    candidates: deal.candidates,
     players: Map.of(names, name => (name, Player {})),
     turns,
     last_fish: deal.first_fish,
@@ -66,9 +76,11 @@ pub fn Game.event_count(self) -> Size { @events.size }
 // Returns the events from position `from` on. Someone who takes the name of a player who has left
 // is only an onlooker.
 pub fn Game.events_seen_by(self, viewer: Name, from: Size = 0) -> List<Event> {
-  // Nobody sees another person's whisper.
+  // Nobody sees another person's whisper or sealed bid.
   claim every event in result {
-    if event is :whispered(player, _) { player == viewer and @players.has(viewer) }
+    if event is :whispered(player, _) | :bid_placed(player, _) {
+      player == viewer and @players.has(viewer)
+    }
   }
 
   player: Name? = if @players.has(viewer) { viewer } else { none }
@@ -101,6 +113,26 @@ pub fn Game.tell(edit self, name: Name, voice: Voice, caught: Catch, chain: Chai
   @end_turn()
 }
 
+// Places a sealed bid on the true length of Grandfather's fish.
+pub fn Game.bid(edit self, name: Name, length: Length) {
+  // Each player can bid once while the bidding is open, and that touches nobody else's bid.
+  claim succeeds
+    == old (@phase is :bidding(_) and @players.has(name) and @players[name].bid is none)
+  claim if succeeds { @players[name].bid == length } else { identical(self, old self) }
+  claim every other: Name {
+    other == name or @players.get(other) == (old @players).get(other)
+  }
+
+  if not @players.has(name) { fail Refusal.not_playing }
+  if @phase is :telling { fail Refusal.too_early_to_bid }
+  if @phase is not :bidding(_) { fail Refusal.bidding_is_over }
+  if @players[name].bid is not none { fail Refusal.already_bid }
+
+  @players[name].bid = length
+  @events.push(:bid_placed(name, length))
+  if @has_every_bid() { @open_bids() }
+}
+
 // Takes a player out of the game, with their turns and points. It does nothing for an onlooker.
 pub fn Game.leave(edit self, name: Name) {
   if @is_over() or not @players.has(name) { return }
@@ -112,6 +144,8 @@ pub fn Game.leave(edit self, name: Name) {
     @events.push(:abandoned)
   } else if had_the_turn {
     @begin_turn()
+  } else if @phase is :bidding(_) and @has_every_bid() {
+    @open_bids()
   }
 }
 
@@ -125,6 +159,17 @@ fn Game.begin_turn(edit self) {
     some(name) => {
       @events.push(:turn_began(name, @turns.count(turn => turn == name), @last_fish))
     }
-    none => @phase = :over
+    none => {
+      story = grandfather.choose_story(@family, @candidates, @last_fish)
+      @phase = :bidding(story)
+      @events.push(:tale_arrived(story.tale))
+    }
   }
+}
+
+fn Game.has_every_bid(self) -> Bool { @players.all((_, player) => player.bid is not none) }
+
+fn Game.open_bids(edit self) {
+  @events.push(:bids_opened(@players.map((name, player) => (name, player.bid))))
+  @phase = :over
 }

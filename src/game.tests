@@ -9,6 +9,12 @@ fn Game.last_event(self, viewer: Name = "onlooker") -> Event {
 
 fn Game.whisper_anything(edit self, name: Name) { @tell(name, :whisper, 12, [:ada, :bert]) }
 
+fn game_at_bidding(names: [Name]) -> Game {
+  var game = new_game(names)
+  while game.turns.first() is some(name) { game.whisper_anything(name) }
+  game
+}
+
 test "players take turns in order, and a crowd gets fewer" {
   (count, rounds) = each((1, 4), (2, 4), (3, 3), (4, 3), (5, 2), (6, 2))
   names = List.filled_by(count, i => Name("p{i}"))
@@ -60,4 +66,31 @@ test "a player who leaves gives up their turns, and the last one ends the game" 
   game.leave("cy")
   expect game.last_event() == :abandoned
   expect game.is_over()
+}
+
+test "Grandfather's tale arrives after the last turn, and not before" {
+  var game = new_game(["ann"])
+  expect game.bid("ann", 12) fails :too_early_to_bid
+  tale = Tale { chain: [:ada, :bert, :doug], last_fish: 20, length: 35 }
+  expect game_at_bidding(["ann"]).last_event() == :tale_arrived(tale)
+}
+
+test "bids are sealed until the last one is in" {
+  var game = game_at_bidding(["ann", "bob"])
+  game.bid("bob", 12)
+  expect game.last_event("bob") == :bid_placed("bob", 12)
+  expect game.last_event("ann") == :bid_sealed("bob")
+  expect game.bid("bob", 13) fails :already_bid
+  expect game.bid("cy", 13) fails :not_playing
+
+  game.bid("ann", 40)
+  expect game.last_event() == :bids_opened([("ann", 40), ("bob", 12)])
+  expect game.bid("ann", 12) fails :bidding_is_over
+}
+
+test "the bids are opened when the only player who hasn't bid leaves" {
+  var game = game_at_bidding(["ann", "bob"])
+  game.bid("bob", 12)
+  game.leave("ann")
+  expect game.last_event() == :bids_opened([("bob", 12)])
 }

@@ -32,6 +32,18 @@ fn start_for_two() -> (Str, Str) {
   if opening.contains(">> Your turn") { ("ann", "bob") } else { ("bob", "ann") }
 }
 
+// Plays every turn of a game for two. The first player shares, and the second whispers.
+fn play_to_the_bidding() -> (Str, Str) {
+  (first, second) = start_for_two()
+  for _ in 0..4 {
+    _ = send(first, "share 17 ada bert\n")
+    _ = send(second, "whisper 17 cora doug\n")
+  }
+
+  expect receive(first).contains("=== Grandfather's fish ===")
+  (first, second)
+}
+
 fn first_line(text: Str) -> Str { text.cut('\n').0 }
 
 test "guests hear who comes to their table and who leaves, and nothing of other tables" {
@@ -132,5 +144,26 @@ test "when everyone types start at once, one game begins" {
     replies = simulate(only: [], () => tasks.map_index(3, i => send("p{i}", "start\n")))
     expect replies.all(reply => reply.count("The reunion begins") == 1)
     expect replies.count(reply => reply.contains(words.game_under_way)) == 2
+  })
+}
+
+test "a bid stays sealed until everyone has bid" {
+  with_server(() => {
+    (first, second) = play_to_the_bidding()
+    expect send(first, "bid 1001\nbid 5\n") == "You bid 1001 inches.\n! You've already bid.\n"
+    expect receive(second) == "{first} has bid.\n"
+    expect send(second, "bid 1\n")
+      .starts_with("You bid 1 inch.\nThe bids: {first} 1001, {second} 1.\n")
+  })
+}
+
+test "bids that are sent at once are all counted, and opened once" {
+  with_server(() => {
+    (first, second) = play_to_the_bidding()
+    players = [first, second]
+    replies = simulate(only: [], () => tasks.map_index(2, i => send(players[i], "bid 1{i}\n")))
+    for i, player in players {
+      expect (replies[i] + receive(player)).count("The bids: {first} 10, {second} 11.") == 1
+    }
   })
 }

@@ -1,6 +1,6 @@
 // Puts a game's events into words. A message has no newline at its end.
 import ./event { Event }
-import ./family { Chain, Relative, Story, max_catch, min_tellers }
+import ./family { Chain, Relative, Story, Tale, max_catch, min_tellers }
 import ./habit { Habit, Length }
 import ./name { Name }
 
@@ -14,6 +14,11 @@ pub fn narrate(event: Event, viewer: Name) -> Text {
     :shared(player, story) => "{player} shares: {story_line(story)}"
     :whispered(_, story) => "You whisper: {story_line(story)}"
     :overheard(player, chain) => "{player} whispers: ? > {chain_line(chain)} > ?"
+    :tale_arrived(tale) => tale_announcement(tale)
+    :bid_placed(_, bid) => "You bid {inches(bid)}."
+    :bid_sealed(player) => "{player} has bid."
+    :bids_opened(bids) =>
+      "The bids: {bids.map(((player, bid)) => "{player} {bid_text(bid)}").join(", ")}."
     :abandoned => "Every player has gone home, so the game is off."
   }
 }
@@ -44,6 +49,20 @@ fn turn_prompt(turns_left: Int, last_fish: Length) -> Text {
     """
 }
 
+fn tale_announcement(tale: Tale) -> Text {
+  """
+
+    === Grandfather's fish ===
+    Word comes up from the lake: it was THIS big. {inches(tale.length)}!
+    Grandfather's tale: ? > {chain_line(tale.chain)} > {tale.length} (last fish: {tale.last_fish})
+    >> What did he really catch (1 to {max_catch})? Each player gets one bid, as in: bid 17
+    """
+}
+
+fn bid_text(bid: Length?) -> Text {
+  if bid is some(length) { "{length}" } else { "(no bid)" }
+}
+
 // The last fish is given too, since a tale can't be checked later without it.
 fn story_line(story: Story) -> Text {
   tale = story.tale
@@ -52,4 +71,7 @@ fn story_line(story: Story) -> Text {
 
 fn chain_line(chain: Chain) -> Text { chain.map(teller => teller.short_name).join(" > ") }
 
-fn inches(length: Length) -> Text { length.with_noun("inch", "inches") }
+// There are no commas, so that a player can type a number back as they see it.
+fn inches(length: Length) -> Text {
+  if length == 1 { "1 inch" } else { "{length} inches" }
+}

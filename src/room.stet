@@ -48,6 +48,7 @@ pub fn Room.run(edit self, name: Name, command: Command) {
     :start => @start(name)
     :tell(voice, caught, chain) =>
       @make_move(name, (edit game) => game.tell(name, voice, caught, chain))
+    :bid(length) => @make_move(name, (edit game) => game.bid(name, length))
     :who => @tell(name, words.guest_list(@guests.keys()))
     :quit => {
       @tell(name, words.farewell)

@@ -38,6 +38,7 @@ pub fn explain_mistake(mistake: Mistake) -> Text {
     :bad_catch => "! Begin with a catch of 1 to {max_catch} inches, as in: share 17 ada bert"
     :bad_relative => "! The relatives are {Relative.all.map(each => each.short_name).join(", ")}."
     :bad_chain => "! Name {min_tellers} or more relatives, each just once, as in: share 17 ada bert"
+    :bad_bid => "! Bid a whole number of inches, as in: bid 17"
     :line_too_long => "! That line is too long."
   }
 }
@@ -54,5 +55,8 @@ pub fn explain_refusal(refusal: Refusal) -> Text {
     :not_playing => "! You're only watching this game."
     :not_your_turn => "! It isn't your turn."
     :telling_is_over => "! It's too late for that. Grandfather's fish has arrived."
+    :too_early_to_bid => "! Grandfather's fish hasn't arrived yet."
+    :already_bid => "! You've already bid."
+    :bidding_is_over => "! The bidding is over."
   }
 }
