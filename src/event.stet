@@ -3,12 +3,16 @@ import ./family { Chain, Story, Tale }
 import ./habit { Length }
 import ./name { Name }
 
+pub const time_for_turn = 2m
+pub const time_for_bids = 3m
+
 pub type Event =
   | began(players: List<Name>, turns_each: Int, last_fish: Length)
   | turn_began(player: Name, turns_left: Int, last_fish: Length)
   | shared(player: Name, story: Story)
   | whispered(player: Name, story: Story)
   | overheard(player: Name, chain: Chain)  // This is how a whisper looks to everyone else.
+  | turn_missed(player: Name)
   | tale_arrived(tale: Tale)
   | bid_placed(player: Name, bid: Length)
   | bid_sealed(player: Name)  // This is how a bid looks to everyone else.
@@ -21,5 +25,14 @@ pub fn Event.seen_by(self, viewer: Name?) -> Event {
     :whispered(player, story) if viewer != player => :overheard(player, story.tale.chain)
     :bid_placed(player, _) if viewer != player => :bid_sealed(player)
     else => self
+  }
+}
+
+// If the event starts the game's clock afresh, returns how long that then runs.
+pub fn Event.time_limit(self) -> Duration? {
+  match self {
+    :turn_began(_, _, _) => time_for_turn
+    :tale_arrived(_) => time_for_bids
+    else => none
   }
 }

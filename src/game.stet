@@ -133,6 +133,23 @@ pub fn Game.bid(edit self, name: Name, length: Length) {
   if @has_every_bid() { @open_bids() }
 }
 
+// Returns the time allowed from now, if an event from position `from` on has restarted the clock.
+pub fn Game.time_limit_since(self, from: Size) -> Duration? {
+  @events[from..].filter_map(event => event.time_limit()).last()
+}
+
+// Moves the game on when its clock has run out.
+pub fn Game.time_out(edit self) {
+  match @phase {
+    :telling => {
+      @events.push(:turn_missed(@turns[0]))
+      @end_turn()
+    }
+    :bidding(_) => @open_bids()
+    :over => {}
+  }
+}
+
 // Takes a player out of the game, with their turns and points. It does nothing for an onlooker.
 pub fn Game.leave(edit self, name: Name) {
   if @is_over() or not @players.has(name) { return }

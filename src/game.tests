@@ -94,3 +94,14 @@ test "the bids are opened when the only player who hasn't bid leaves" {
   game.leave("ann")
   expect game.last_event() == :bids_opened([("bob", 12)])
 }
+
+test "when time runs out, a turn is lost or the bids are opened" {
+  var game = new_game(["ann", "bob"])
+  game.time_out()
+  expect game.events[2..] == [:turn_missed("ann"), :turn_began("bob", 4, 20)]
+
+  game = game_at_bidding(["ann", "bob"])
+  game.bid("bob", 12)
+  game.time_out()
+  expect game.last_event() == :bids_opened([("ann", none), ("bob", 12)])
+}

@@ -167,3 +167,37 @@ test "bids that are sent at once are all counted, and opened once" {
     }
   })
 }
+
+test "a turn lasts two minutes, whatever else is typed or whoever comes and goes" {
+  with_server(() => {
+    (first, second) = start_for_two()
+    wait(100s)
+    _ = send(first, "share 99 a b\n")
+    _ = send(second, "share 9 a b\n")
+    _ = send("cy", "join porch cy\nquit\n")
+    wait(15s)
+    expect not receive(second).contains("ran out of time")
+    wait(5s)
+    expect receive(second).starts_with("{first} ran out of time, and loses the turn.\n>> Your turn")
+  })
+}
+
+test "the bidding lasts three minutes" {
+  with_server(() => {
+    (first, second) = play_to_the_bidding()
+    wait(100s)
+    _ = send(first, "bid 12\n")
+    wait(75s)
+    expect receive(first) == ""
+    wait(5s)
+    expect receive(first).starts_with("The bids: {first} 12, {second} (no bid).\n")
+  })
+}
+
+test "a dropped connection passes the turn on at once" {
+  with_server(() => {
+    (first, second) = start_for_two()
+    close(first)
+    expect receive(second).starts_with("{first} has gone home.\n>> Your turn (4 left")
+  })
+}

@@ -1,5 +1,5 @@
 // Puts a game's events into words. A message has no newline at its end.
-import ./event { Event }
+import ./event { Event, time_for_bids, time_for_turn }
 import ./family { Chain, Relative, Story, Tale, max_catch, min_tellers }
 import ./habit { Habit, Length }
 import ./name { Name }
@@ -14,6 +14,7 @@ pub fn narrate(event: Event, viewer: Name) -> Text {
     :shared(player, story) => "{player} shares: {story_line(story)}"
     :whispered(_, story) => "You whisper: {story_line(story)}"
     :overheard(player, chain) => "{player} whispers: ? > {chain_line(chain)} > ?"
+    :turn_missed(player) => "{player} ran out of time, and loses the turn."
     :tale_arrived(tale) => tale_announcement(tale)
     :bid_placed(_, bid) => "You bid {inches(bid)}."
     :bid_sealed(player) => "{player} has bid."
@@ -43,7 +44,7 @@ fn cast() -> Text {
 
 fn turn_prompt(turns_left: Int, last_fish: Length) -> Text {
   """
-    >> Your turn ({turns_left} left). The last fish mentioned was {inches(last_fish)}.
+    >> Your turn ({turns_left} left, {minutes(time_for_turn)} each). The last fish mentioned was {inches(last_fish)}.
        Send a catch of 1 to {max_catch} inches through {min_tellers} or more relatives:
        whisper 17 ada bert (only you hear it), or share 17 ada bert
     """
@@ -55,7 +56,8 @@ fn tale_announcement(tale: Tale) -> Text {
     === Grandfather's fish ===
     Word comes up from the lake: it was THIS big. {inches(tale.length)}!
     Grandfather's tale: ? > {chain_line(tale.chain)} > {tale.length} (last fish: {tale.last_fish})
-    >> What did he really catch (1 to {max_catch})? Each player gets one bid, as in: bid 17
+    >> What did he really catch (1 to {max_catch})?
+       Players have {minutes(time_for_bids)} for one sealed bid, as in: bid 17
     """
 }
 
@@ -70,6 +72,8 @@ fn story_line(story: Story) -> Text {
 }
 
 fn chain_line(chain: Chain) -> Text { chain.map(teller => teller.short_name).join(" > ") }
+
+fn minutes(time: Duration) -> Text { (time.seconds() / 60).with_noun("minute", "minutes") }
 
 // There are no commas, so that a player can type a number back as they see it.
 fn inches(length: Length) -> Text {

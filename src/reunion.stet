@@ -6,6 +6,7 @@ import tasks
 import ./name { Name }
 import ./room { Outbox, Room }
 
+const clock_interval = 250ms
 const table_changed = tasks.Notify.new()
 
 pub shared port Shared = SharedState<Reunion>
@@ -43,6 +44,23 @@ pub fn Seat.take_output(self) -> Outbox {
     Shared,
     (reunion, _) => reunion.rooms.at_to_edit(@table_name).take_output(@name),
   )
+}
+
+// Moves on each game whose time has run out, until the server stops.
+pub fn keep_time() {
+  while tasks.sleep(clock_interval) is :woke {
+    now = Clock.monotonic()
+    overdue = shared_state.read(
+      Shared,
+      reunion => reunion.rooms.keys_where((_, room) => room.is_overdue(now)),
+    )
+    for table_name in overdue {
+      // A panic at one table mustn't end the server.
+      tasks.isolated(() => change_room(table_name, (edit room) => room.check_clock())) catch why {
+        Log.line("couldn't move the game on at table {table_name}: {why}")
+      }
+    }
+  }
 }
 
 // Changes a table and wakes its guests. It sets up a table that's new, and clears an empty one

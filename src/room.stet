@@ -17,7 +17,8 @@ pub type JoinRefusal = name_taken | table_full
 
 pub type Room {
   guests: Map<Name, Outbox> = Map(),
-  game: Game? = none,  // A game is dropped as soon as it's over.
+  game: Game? = none,               // A game is dropped as soon as it's over.
+  deadline: MonotonicTime? = none,  // This is set while there's a game.
 }
   claim @guests.size <= max_guests
 
@@ -62,7 +63,16 @@ fn Room.start(edit self, starter: Name) {
   var rng = random.new(Random.bytes(8).load_le64(0)), players = @guests.keys()
   rng.shuffle(edit players)
   @game = Game(players, Deal.draw(edit rng))
-  @announce_events(from: 0)
+  @follow_events(from: 0)
+}
+
+pub fn Room.is_overdue(self, now: MonotonicTime) -> Bool {
+  @deadline is some(deadline) and now >= deadline
+}
+
+// Moves the game on if its time has run out.
+pub fn Room.check_clock(edit self) {
+  if @is_overdue(Clock.monotonic()) { @play((edit game) => game.time_out()) }
 }
 
 // Makes a guest's move, or tells them why they can't.
@@ -76,10 +86,11 @@ fn Room.play<E>(edit self, change: fn(edit Game) fails E) {
   edit game = @game else panic("a game is under way")
   known = game.event_count()
   change(edit game)
-  @announce_events(from: known)
+  @follow_events(from: known)
 }
 
-fn Room.announce_events(edit self, from: Size) {
+// Tells each guest what they may see of the game's new events, and sets the clock by those.
+fn Room.follow_events(edit self, from: Size) {
   game = @game else panic("a game is under way")
   for name in @guests.keys() {
     for event in game.events_seen_by(name, from) {
@@ -87,8 +98,10 @@ fn Room.announce_events(edit self, from: Size) {
     }
   }
 
+  if game.time_limit_since(from) is some(limit) { @deadline = Clock.monotonic() + limit }
   if game.is_over() {
     @game = none
+    @deadline = none
     @tell_everyone(words.how_to_start)
   }
 }
