@@ -1,10 +1,11 @@
 // What happens in a game, and how much of it each person may see.
-import ./family { Chain, Story, Tale }
+import ./family { Chain, Story, Tale, Telling }
 import ./habit { Length }
 import ./name { Name }
 
 pub const time_for_turn = 2m
 pub const time_for_bids = 3m
+const pause_for_effect = 2s
 
 pub type Event =
   | began(players: List<Name>, turns_each: Int, last_fish: Length)
@@ -17,6 +18,7 @@ pub type Event =
   | bid_placed(player: Name, bid: Length)
   | bid_sealed(player: Name)  // This is how a bid looks to everyone else.
   | bids_opened(bids: List<(Name, Length?)>)
+  | unwound(telling: Telling)
   | abandoned
 
 // Returns the event without what's private to someone else. The viewer is none for an onlooker.
@@ -33,6 +35,7 @@ pub fn Event.time_limit(self) -> Duration? {
   match self {
     :turn_began(_, _, _) => time_for_turn
     :tale_arrived(_) => time_for_bids
+    :bids_opened(_) | :unwound(_) => pause_for_effect
     else => none
   }
 }

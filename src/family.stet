@@ -29,6 +29,9 @@ pub data Tale { chain: Chain, last_fish: Length, length: Length }
 
 pub data Story { caught: Catch, tale: Tale }
 
+// One link of a story.
+pub data Telling { teller: Relative, habit: Habit, heard: Length, said: Length }
+
 // The habits are in the order of Relative.all.
 pub data Family { habits: [Habit; 5] }
 
@@ -73,4 +76,14 @@ pub fn Family.tell(self, caught: Catch, chain: Chain, last_fish: Length) -> Stor
   claim result.tale.last_fish == last_fish and produces(self, caught, result.tale)
 
   Story { caught, tale: Tale { chain, last_fish, length: @retell(chain, caught, last_fish) } }
+}
+
+// Returns the telling at this position in the story's chain.
+pub fn Family.telling_at(self, story: Story, at: Size) -> Telling {
+  require at < story.tale.chain.size
+
+  Tale { chain, last_fish, .. } = story.tale
+  habit = @habit_of(chain[at])
+  heard = @retell(chain[..at], story.caught, last_fish)
+  Telling { teller: chain[at], habit, heard, said: habit.stretch(heard, last_fish) }
 }

@@ -18,7 +18,7 @@ pub type Refusal =
   | bidding_is_over
 
 // The Story is Grandfather's.
-type Phase = telling | bidding(Story) | over
+type Phase = telling | bidding(Story) | unwinding(story: Story, tellings_left: Size) | over
 
 data Player { shares: Int = 0, bid: Length? = none }
 
@@ -35,10 +35,19 @@ pub type Game {
   claim every method { @family == old @family }
   // Whatever players are told agrees with those habits.
   claim every event in @events { is_true_of(@family, event) }
+  // No secret is given away until the bidding has closed.
+  claim if @keeps_secrets() {
+    every event in @events { not gives_secrets_away(event) }
+  }
+
+spec fn Game.keeps_secrets(self) -> Bool { @phase is :telling | :bidding(_) }
+
+spec fn gives_secrets_away(event: Event) -> Bool { event is :bids_opened(_) | :unwound(_) }
 
 spec fn is_true_of(family: Family, event: Event) -> Bool {
   match event {
     :shared(_, story) | :whispered(_, story) => produces(family, story.caught, story.tale)
+    :unwound(telling) => telling.habit == family.habit_of(telling.teller)
     else => true
   }
 }
@@ -83,6 +92,10 @@ pub fn Game.events_seen_by(self, viewer: Name, from: Size = 0) -> List<Event> {
     }
   }
 
+  claim if @keeps_secrets() {
+    every event in result { not gives_secrets_away(event) }
+  }
+
   player: Name? = if @players.has(viewer) { viewer } else { none }
   @events[from..].map(event => event.seen_by(player))
 }
@@ -125,12 +138,12 @@ pub fn Game.bid(edit self, name: Name, length: Length) {
 
   if not @players.has(name) { fail Refusal.not_playing }
   if @phase is :telling { fail Refusal.too_early_to_bid }
-  if @phase is not :bidding(_) { fail Refusal.bidding_is_over }
+  :bidding(story) = @phase else fail Refusal.bidding_is_over
   if @players[name].bid is not none { fail Refusal.already_bid }
 
   @players[name].bid = length
   @events.push(:bid_placed(name, length))
-  if @has_every_bid() { @open_bids() }
+  if @has_every_bid() { @open_bids(story) }
 }
 
 // Returns the time allowed from now, if an event from position `from` on has restarted the clock.
@@ -145,7 +158,12 @@ pub fn Game.time_out(edit self) {
       @events.push(:turn_missed(@turns[0]))
       @end_turn()
     }
-    :bidding(_) => @open_bids()
+    :bidding(story) => @open_bids(story)
+    :unwinding(_, 0) => @phase = :over
+    :unwinding(story, left) => {
+      @events.push(:unwound(@family.telling_at(story, left - 1)))
+      @phase = :unwinding(story, left - 1)
+    }
     :over => {}
   }
 }
@@ -161,8 +179,8 @@ pub fn Game.leave(edit self, name: Name) {
     @events.push(:abandoned)
   } else if had_the_turn {
     @begin_turn()
-  } else if @phase is :bidding(_) and @has_every_bid() {
-    @open_bids()
+  } else if @phase is :bidding(story) and @has_every_bid() {
+    @open_bids(story)
   }
 }
 
@@ -186,7 +204,7 @@ fn Game.begin_turn(edit self) {
 
 fn Game.has_every_bid(self) -> Bool { @players.all((_, player) => player.bid is not none) }
 
-fn Game.open_bids(edit self) {
+fn Game.open_bids(edit self, story: Story) {
+  @phase = :unwinding(story, story.tale.chain.size)
   @events.push(:bids_opened(@players.map((name, player) => (name, player.bid))))
-  @phase = :over
 }

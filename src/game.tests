@@ -1,4 +1,4 @@
-import ./family { Story, Tale }
+import ./family { Story, Tale, Telling }
 import ./fixtures { sample_deal }
 
 fn new_game(names: [Name]) -> Game { Game(names, sample_deal) }
@@ -104,4 +104,21 @@ test "when time runs out, a turn is lost or the bids are opened" {
   game.bid("bob", 12)
   game.time_out()
   expect game.last_event() == :bids_opened([("ann", none), ("bob", 12)])
+}
+
+test "the tale is unwound one telling at a time, from the last" {
+  var game = game_at_bidding(["ann"])
+  game.bid("ann", 14)
+  for telling in [
+    Telling { teller: :doug, habit: :adds_five, heard: 30, said: 35 },
+    Telling { teller: :bert, habit: :rounds_to_ten, heard: 24, said: 30 },
+    Telling { teller: :ada, habit: :doubles, heard: 12, said: 24 },
+  ] {
+    expect game.bid("ann", 12) fails :bidding_is_over
+    game.time_out()
+    expect game.last_event() == :unwound(telling)
+  }
+
+  game.time_out()
+  expect game.is_over()
 }

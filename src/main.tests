@@ -201,3 +201,14 @@ test "a dropped connection passes the turn on at once" {
     expect receive(second).starts_with("{first} has gone home.\n>> Your turn (4 left")
   })
 }
+
+test "there's a pause before each telling is unwound" {
+  with_server(() => {
+    (first, second) = play_to_the_bidding()
+    _ = send(first, "bid 12\n")
+    expect not send(second, "bid 12\n").contains("but had heard")
+    for _ in 0..3 {
+      expect write_bytes(second, "", 3s).bytes().utf8_lossy().count("but had heard") == 1
+    }
+  })
+}

@@ -1,6 +1,6 @@
 // Puts a game's events into words. A message has no newline at its end.
 import ./event { Event, time_for_bids, time_for_turn }
-import ./family { Chain, Relative, Story, Tale, max_catch, min_tellers }
+import ./family { Chain, Relative, Story, Tale, Telling, max_catch, min_tellers }
 import ./habit { Habit, Length }
 import ./name { Name }
 
@@ -20,6 +20,7 @@ pub fn narrate(event: Event, viewer: Name) -> Text {
     :bid_sealed(player) => "{player} has bid."
     :bids_opened(bids) =>
       "The bids: {bids.map(((player, bid)) => "{player} {bid_text(bid)}").join(", ")}."
+    :unwound(telling) => telling_line(telling)
     :abandoned => "Every player has gone home, so the game is off."
   }
 }
@@ -59,6 +60,11 @@ fn tale_announcement(tale: Tale) -> Text {
     >> What did he really catch (1 to {max_catch})?
        Players have {minutes(time_for_bids)} for one sealed bid, as in: bid 17
     """
+}
+
+fn telling_line(telling: Telling) -> Text {
+  Telling { teller, habit, heard, said } = telling
+  "  {teller.title} said {said}, but had heard {heard}. {teller.short_name} {habit.description}."
 }
 
 fn bid_text(bid: Length?) -> Text {
