@@ -2,6 +2,7 @@
 import ./family { Chain, Story, Tale, Telling }
 import ./habit { Length }
 import ./name { Name }
+import ./score { Ending }
 
 pub const time_for_turn = 2m
 pub const time_for_bids = 3m
@@ -19,6 +20,7 @@ pub type Event =
   | bid_sealed(player: Name)  // This is how a bid looks to everyone else.
   | bids_opened(bids: List<(Name, Length?)>)
   | unwound(telling: Telling)
+  | ended(ending: Ending)
   | abandoned
 
 // Returns the event without what's private to someone else. The viewer is none for an onlooker.

@@ -6,6 +6,7 @@ import ./family { Catch, Chain, Family, Story, produces }
 import ./grandfather { Candidates }
 import ./habit { Length }
 import ./name { Name }
+import ./score { Ending, Player }
 
 pub type Voice = whisper | share
 
@@ -19,8 +20,6 @@ pub type Refusal =
 
 // The Story is Grandfather's.
 type Phase = telling | bidding(Story) | unwinding(story: Story, tellings_left: Size) | over
-
-data Player { shares: Int = 0, bid: Length? = none }
 
 pub type Game {
   family: Family,
@@ -42,7 +41,9 @@ pub type Game {
 
 spec fn Game.keeps_secrets(self) -> Bool { @phase is :telling | :bidding(_) }
 
-spec fn gives_secrets_away(event: Event) -> Bool { event is :bids_opened(_) | :unwound(_) }
+spec fn gives_secrets_away(event: Event) -> Bool {
+  event is :bids_opened(_) | :unwound(_) | :ended(_)
+}
 
 spec fn is_true_of(family: Family, event: Event) -> Bool {
   match event {
@@ -159,7 +160,10 @@ pub fn Game.time_out(edit self) {
       @end_turn()
     }
     :bidding(story) => @open_bids(story)
-    :unwinding(_, 0) => @phase = :over
+    :unwinding(story, 0) => {
+      @events.push(:ended(Ending(@family, story, @players)))
+      @phase = :over
+    }
     :unwinding(story, left) => {
       @events.push(:unwound(@family.telling_at(story, left - 1)))
       @phase = :unwinding(story, left - 1)

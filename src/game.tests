@@ -120,5 +120,6 @@ test "the tale is unwound one telling at a time, from the last" {
   }
 
   game.time_out()
+  expect game.last_event() is :ended(ending) and ending.winners() == ["ann"]
   expect game.is_over()
 }

@@ -212,3 +212,22 @@ test "there's a pause before each telling is unwound" {
     }
   })
 }
+
+test "a game ends with its scores, and another can begin" {
+  with_server(() => {
+    (first, second) = play_to_the_bidding()
+    _ = send(first, "bid 5000\n")
+    _ = send(second, "bid 5000\n")
+    wait(10s)
+    scores = """
+      === Scores ===
+         8  {first}: bid 5000, wrong (+0); shared 4 (+8)
+         0  {second}: bid 5000, wrong (+0); shared 0 (+0)
+      {first} wins!
+      {words.how_to_start}
+      """
+    expect receive(first).ends_with("{scores}\n")
+    expect receive(second).ends_with("{scores}\n")
+    expect send(first, "start\n").contains("=== The reunion begins ===")
+  })
+}

@@ -3,6 +3,7 @@ import ./event { Event, time_for_bids, time_for_turn }
 import ./family { Chain, Relative, Story, Tale, Telling, max_catch, min_tellers }
 import ./habit { Habit, Length }
 import ./name { Name }
+import ./score { Ending, Score, points_for, points_for_share }
 
 // The event has to be one that the viewer may see.
 pub fn narrate(event: Event, viewer: Name) -> Text {
@@ -21,6 +22,7 @@ pub fn narrate(event: Event, viewer: Name) -> Text {
     :bids_opened(bids) =>
       "The bids: {bids.map(((player, bid)) => "{player} {bid_text(bid)}").join(", ")}."
     :unwound(telling) => telling_line(telling)
+    :ended(ending) => closing(ending)
     :abandoned => "Every player has gone home, so the game is off."
   }
 }
@@ -47,7 +49,7 @@ fn turn_prompt(turns_left: Int, last_fish: Length) -> Text {
   """
     >> Your turn ({turns_left} left, {minutes(time_for_turn)} each). The last fish mentioned was {inches(last_fish)}.
        Send a catch of 1 to {max_catch} inches through {min_tellers} or more relatives:
-       whisper 17 ada bert (only you hear it), or share 17 ada bert
+       whisper 17 ada bert (only you hear it), or share 17 ada bert (+{points_for_share} points)
     """
 }
 
@@ -65,6 +67,49 @@ fn tale_announcement(tale: Tale) -> Text {
 fn telling_line(telling: Telling) -> Text {
   Telling { teller, habit, heard, said } = telling
   "  {teller.title} said {said}, but had heard {heard}. {teller.short_name} {habit.description}."
+}
+
+fn closing(ending: Ending) -> Text {
+  others = ending.right_catches.filter(caught => caught != ending.story.caught)
+  also = if others.is_empty() {
+    "No other catch grows into that tale."
+  } else {
+    "These grow into the same tale, so they count too: {others.map(caught => "{caught}").join(", ")}."
+  }
+
+  habits = Relative.all.map(
+    relative => "  {relative.title} {ending.family.habit_of(relative).description}."
+  )
+  """
+    Grandfather really caught {inches(ending.story.caught)}.
+    {also}
+
+    === The family's habits ===
+    {habits.join("\n")}
+
+    === Scores ===
+    {ending.scores.map(score_line).join("\n")}
+    {winners_line(ending.winners())}
+    """
+}
+
+fn score_line(score: Score) -> Text {
+  bid = if score.player.bid is some(length) {
+    "bid {length}, {score.verdict.name} (+{points_for(score.verdict)})"
+  } else {
+    "no bid"
+  }
+
+  shares = score.player.shares
+  "{"{score.points}".pad_start(4)}  {score.name}: {bid}; shared {shares} (+{shares * points_for_share})"
+}
+
+fn winners_line(winners: [Name]) -> Text {
+  match winners {
+    [] => "Nobody scored. The fish wins."
+    [winner] => "{winner} wins!"
+    else => "{winners.join(" and ")} share the win!"
+  }
 }
 
 fn bid_text(bid: Length?) -> Text {
