@@ -9,6 +9,8 @@ pub type Command =
   | start
   | tell(voice: Voice, caught: Catch, chain: Chain)
   | bid(length: Length)
+  | notes
+  | help
   | who
   | quit
 
@@ -35,6 +37,8 @@ pub fn parse(line: [u8]) -> Command? {
     ["share", ..] => parse_telling(:share, words[1..])
     ["bid", length] => :bid(parse_length(length) else fail Mistake.bad_bid)
     ["bid", ..] => fail Mistake.bad_bid
+    ["notes"] => :notes
+    ["help"] | ["?"] => :help
     ["who"] => :who
     ["quit"] => :quit
     else => fail Mistake.unknown_command

@@ -231,3 +231,27 @@ test "a game ends with its scores, and another can begin" {
     expect send(first, "start\n").contains("=== The reunion begins ===")
   })
 }
+
+test "help works before and after sitting down" {
+  with_server(() => {
+    expect send("ann", "help\n") == "{words.greeting}\n{words.help()}\n"
+    seat("porch", ["ann"])
+    expect send("ann", "?\n") == "{words.help()}\n"
+  })
+}
+
+test "notes have a player's own whispers, and nobody else's" {
+  with_server(() => {
+    (first, second) = start_for_two()
+    whisper = first_line(send(first, "whisper 17 ada bert\n"))
+    overheard = "{first} whispers: ? > Ada > Bert > ?"
+    expect send(first, "notes\n").ends_with("mentioned\n{whisper}\nIt's {second}'s turn.\n")
+    _ = receive(second)
+    expect send(second, "notes\n").contains("mentioned\n{overheard}\n>> Your turn")
+
+    // Taking the name of a player who has left doesn't bring their secrets with it.
+    close(first)
+    seat("porch", [first])
+    expect send(first, "notes\n").ends_with("mentioned\n{overheard}\nIt's {second}'s turn.\n")
+  })
+}

@@ -27,6 +27,24 @@ pub fn narrate(event: Event, viewer: Name) -> Text {
   }
 }
 
+// Sums up a game from all the events that the viewer has seen: the cast, the clues so far and what
+// the game is waiting for.
+pub fn notes(events: [Event], viewer: Name) -> Text {
+  var lines: List<Text> = ["=== Your notes ===", cast()]
+  for at, event in events {
+    is_worth_noting = match event {
+      :shared(_, _) | :whispered(_, _) | :overheard(_, _) | :tale_arrived(_) => true
+      :bid_placed(_, _) | :bid_sealed(_) | :bids_opened(_) | :unwound(_) => true
+      :turn_began(_, _, _) => at == events.size - 1
+      :began(_, _, _) | :turn_missed(_) | :ended(_) | :abandoned => false
+    }
+
+    if is_worth_noting { lines.push(narrate(event, viewer)) }
+  }
+
+  lines.join("\n")
+}
+
 fn opening(players: [Name], turns_each: Int, last_fish: Length) -> Text {
   """
 

@@ -50,6 +50,8 @@ pub fn Room.run(edit self, name: Name, command: Command) {
     :tell(voice, caught, chain) =>
       @make_move(name, (edit game) => game.tell(name, voice, caught, chain))
     :bid(length) => @make_move(name, (edit game) => game.bid(name, length))
+    :notes => @show_notes(name)
+    :help => @tell(name, words.help())
     :who => @tell(name, words.guest_list(@guests.keys()))
     :quit => {
       @tell(name, words.farewell)
@@ -64,6 +66,11 @@ fn Room.start(edit self, starter: Name) {
   rng.shuffle(edit players)
   @game = Game(players, Deal.draw(edit rng))
   @follow_events(from: 0)
+}
+
+fn Room.show_notes(edit self, name: Name) {
+  game = @game else return @tell(name, words.no_game)
+  @tell(name, narration.notes(game.events_seen_by(name), name))
 }
 
 pub fn Room.is_overdue(self, now: MonotonicTime) -> Bool {

@@ -46,6 +46,7 @@ fn find_seat(edit connection: Connection) -> Seat? {
     reply = {
       match command.parse(line) else continue {
         :join(table_name, name) => return reunion.join(table_name, name)
+        :help => words.help()
         :quit => return none
         else => words.not_seated
       }

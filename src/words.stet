@@ -2,13 +2,15 @@
 import ./command { Mistake }
 import ./family { Relative, max_catch, min_tellers }
 import ./game { Refusal }
+import ./grandfather { close_margin }
 import ./name { Name, max_name_size }
-import ./room { JoinRefusal }
+import ./room { JoinRefusal, max_guests }
+import ./score { points_for, points_for_share }
 
 pub const greeting = """
   ><(((('>   IT WAS THIS BIG   <'))))><
   Welcome to the family reunion. To sit down, type: join TABLE NAME
-  Friends who name the same table play together.
+  Friends who name the same table play together. For the rules, type: help
   """
 
 pub const farewell = "Goodbye, and tight lines."
@@ -23,6 +25,23 @@ pub const server_full = "The reunion is full. Try again later."
 pub const server_stopping = "The reunion is closing. Goodbye."
 pub const idle_too_long = "You dozed off. Goodbye."
 
+pub fn help() -> Text {
+  """
+    Each relative stretches a fish story in one secret way. On your turn, send a
+    catch through a chain of them, and work out their habits from what comes back.
+    Then Grandfather's fish arrives by a known chain, and you bid on its true length.
+      join TABLE NAME       sit down (up to {max_guests} at a table)
+      start                 begin a game for everyone at the table
+      whisper 17 ada bert   Ada hears 17 inches and tells Bert; only you hear the result
+      share 17 ada bert     the same, but everyone hears it (+{points_for_share}); initials will do
+      bid 17                +{points_for(:right)} if 17 would grow into Grandfather's tale,
+                            or else +{points_for(:close)} if it's within {close_margin} of his catch
+      notes                 the possible habits, and every clue that you've heard
+      who, help, quit
+    The "last fish mentioned" is the result of the latest share.
+    """
+}
+
 pub fn welcome(name: Name, guests: [Name]) -> Text { "Welcome, {name}. {guest_list(guests)}" }
 
 pub fn guest_list(guests: [Name]) -> Text { "At the table: {guests.join(", ")}." }
@@ -33,7 +52,7 @@ pub fn departure(name: Name) -> Text { "{name} has gone home." }
 
 pub fn explain_mistake(mistake: Mistake) -> Text {
   match mistake {
-    :unknown_command => "! That isn't a command."
+    :unknown_command => "! That isn't a command. Type: help"
     :bad_join => "! Type: join TABLE NAME (each up to {max_name_size} of a-z, 0-9, - and _)"
     :bad_catch => "! Begin with a catch of 1 to {max_catch} inches, as in: share 17 ada bert"
     :bad_relative => "! The relatives are {Relative.all.map(each => each.short_name).join(", ")}."
