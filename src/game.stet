@@ -6,7 +6,7 @@ import ./family { Catch, Chain, Family, Story, produces }
 import ./grandfather { Candidates }
 import ./habit { Length }
 import ./name { Name }
-import ./score { Ending, Player }
+import ./score { Ending, Player, is_fair }
 
 pub type Voice = whisper | share
 
@@ -19,7 +19,12 @@ pub type Refusal =
   | bidding_is_over
 
 // The Story is Grandfather's.
-type Phase = telling | bidding(Story) | unwinding(story: Story, tellings_left: Size) | over
+type Phase =
+  | telling
+  | bidding(Story)
+  | unwinding(story: Story, tellings_left: Size)
+  | ended(Story)
+  | abandoned
 
 pub type Game {
   family: Family,
@@ -38,6 +43,25 @@ pub type Game {
   claim if @keeps_secrets() {
     every event in @events { not gives_secrets_away(event) }
   }
+  // Grandfather's real catch produces his tale, and that's the tale that is announced and judged.
+  claim if story_of(@phase) is some(story) { produces(@family, story.caught, story.tale) }
+  claim @phase is :abandoned or every event in @events { is_about(story_of(@phase), event) }
+  claim @phase is :telling or @turns.is_empty() or @phase is :abandoned
+
+spec fn story_of(phase: Phase) -> Story? {
+  match phase {
+    :bidding(story) | :unwinding(story, _) | :ended(story) => story
+    :telling | :abandoned => none
+  }
+}
+
+spec fn is_about(grandfathers: Story?, event: Event) -> Bool {
+  match event {
+    :tale_arrived(tale) => grandfathers is some(story) and story.tale == tale
+    :ended(ending) => grandfathers == ending.story
+    else => true
+  }
+}
 
 spec fn Game.keeps_secrets(self) -> Bool { @phase is :telling | :bidding(_) }
 
@@ -49,6 +73,10 @@ spec fn is_true_of(family: Family, event: Event) -> Bool {
   match event {
     :shared(_, story) | :whispered(_, story) => produces(family, story.caught, story.tale)
     :unwound(telling) => telling.habit == family.habit_of(telling.teller)
+    :ended(ending) => {
+      ending.family == family
+        and every score in ending.scores { is_fair(family, ending.story, score) }
+    }
     else => true
   }
 }
@@ -79,7 +107,7 @@ pub fn Game.new(names: [Name], deal: Deal) -> Game {
   game
 }
 
-pub fn Game.is_over(self) -> Bool { @phase is :over }
+pub fn Game.is_over(self) -> Bool { @phase is :ended(_) | :abandoned }
 
 pub fn Game.event_count(self) -> Size { @events.size }
 
@@ -106,6 +134,17 @@ pub fn Game.tell(edit self, name: Name, voice: Voice, caught: Catch, chain: Chai
   // A player can take their own turn and nobody else's, and that uses it up.
   claim succeeds == old (@phase is :telling and @players.has(name) and @turns.first() == name)
   claim if succeeds { @turns == (old @turns)[1..] } else { identical(self, old self) }
+
+  // The story that's recorded is the one that was asked for, and a whisper is recorded as one.
+  claim if succeeds {
+    event = @events[old @events.size]
+    (event is :whispered(_, _)) == (voice is :whisper)
+      and event is :whispered(player, story) | :shared(player, story)
+      and player == name
+      and story.caught == caught
+      and story.tale.chain == chain
+      and story.tale.last_fish == old @last_fish
+  }
 
   // The last fish is public, so a whisper mustn't change it.
   claim if voice is :whisper { @last_fish == old @last_fish }
@@ -162,13 +201,13 @@ pub fn Game.time_out(edit self) {
     :bidding(story) => @open_bids(story)
     :unwinding(story, 0) => {
       @events.push(:ended(Ending(@family, story, @players)))
-      @phase = :over
+      @phase = :ended(story)
     }
     :unwinding(story, left) => {
       @events.push(:unwound(@family.telling_at(story, left - 1)))
       @phase = :unwinding(story, left - 1)
     }
-    :over => {}
+    :ended(_) | :abandoned => {}
   }
 }
 
@@ -179,7 +218,7 @@ pub fn Game.leave(edit self, name: Name) {
   @players.retain((player, _) => player != name)
   @turns.retain(player => player != name)
   if @players.is_empty() {
-    @phase = :over
+    @phase = :abandoned
     @events.push(:abandoned)
   } else if had_the_turn {
     @begin_turn()
@@ -189,11 +228,15 @@ pub fn Game.leave(edit self, name: Name) {
 }
 
 fn Game.end_turn(edit self) {
+  proved require @phase is :telling
+
   _ = @turns.remove(0)
   @begin_turn()
 }
 
 fn Game.begin_turn(edit self) {
+  proved require @phase is :telling
+
   match @turns.first() {
     some(name) => {
       @events.push(:turn_began(name, @turns.count(turn => turn == name), @last_fish))
@@ -209,6 +252,8 @@ fn Game.begin_turn(edit self) {
 fn Game.has_every_bid(self) -> Bool { @players.all((_, player) => player.bid is not none) }
 
 fn Game.open_bids(edit self, story: Story) {
+  proved require @phase == :bidding(story)
+
   @phase = :unwinding(story, story.tale.chain.size)
   @events.push(:bids_opened(@players.map((name, player) => (name, player.bid))))
 }
