@@ -1,5 +1,6 @@
-import ./family { Story, Tale, Telling }
+import ./family { Relative, Tale, Telling }
 import ./fixtures { sample_deal }
+import ./grandfather { Candidate }
 
 fn new_game(names: [Name]) -> Game { Game(names, sample_deal) }
 
@@ -122,4 +123,65 @@ test "the tale is unwound one telling at a time, from the last" {
   game.time_out()
   expect game.last_event() is :ended(ending) and ending.winners() == ["ann"]
   expect game.is_over()
+}
+
+test "the tallest possible tales fit in a number" {
+  names: List<Name> = ["a", "b", "c", "d", "e", "f"]
+  family = Family { habits: [:tops_last_fish, :adds_a_foot, :rounds_to_feet, :adds_half, :doubles] }
+  candidates = [Candidate { caught: 60, chain: [:ada, :doug, :edie] }]
+  var game = Game(names, Deal { family, first_fish: 35, candidates })
+  while game.turns.first() is some(name) { game.tell(name, :share, 60, Relative.all) }
+  expect game.last_event() is :tale_arrived(tale) and 100_000_000 < tale.length < 200_000_000
+}
+
+type Person = ann | bob | cy | onlooker
+
+type Move =
+  | tell(Person, Voice, caught: Catch, first: Relative, second: Relative)
+  | bid(Person, Catch)
+  | leave(Person)
+  | time_out
+
+// A move that's refused, or whose chain isn't one, does nothing.
+fn Game.attempt(edit self, move: Move) {
+  match move {
+    :tell(person, voice, caught, first, second) => {
+      @tell(person.name, voice, caught, Chain.of([first, second]) else return) catch _ {}
+    }
+    :bid(person, length) => @bid(person.name, length) catch _ {}
+    :leave(person) => @leave(person.name)
+    :time_out => @time_out()
+  }
+}
+
+test "whatever players do, the clock is running, and it alone ends the game" (moves: List<Move>) {
+  var game = new_game(["ann", "bob", "cy"])
+  for move in moves { game.attempt(move) }
+
+  // That's nine turns, the bidding, three tellings and the scores.
+  for _ in 0..14 {
+    known = game.event_count()
+    game.time_out()
+    expect game.is_over() or game.time_limit_since(known) is not none
+  }
+
+  expect game.is_over()
+}
+
+test "nothing that bob sees before the bids open depends on ann's secrets" (
+  moves: List<Move>,
+  secret: Catch,
+) {
+  var game = new_game(["ann", "bob"]), twin = new_game(["ann", "bob"])
+  for move in moves {
+    game.attempt(move)
+    twin.attempt(match move {
+      :tell(:ann, :whisper, _, first, second) => :tell(:ann, :whisper, secret, first, second)
+      :bid(:ann, _) => :bid(:ann, secret)
+      else => move
+    })
+
+    if game.events.any(event => event is :bids_opened(_)) { return }
+    expect game.events_seen_by("bob") == twin.events_seen_by("bob")
+  }
 }
