@@ -9,12 +9,12 @@ pub table Habit       | description: Str {
   doubles             | "doubles it"
   adds_half           | "adds half as much again, rounding up"
   adds_five           | "adds 5"
-  adds_a_foot         | "adds a foot (12)"
-  adds_last_digit     | "adds its last digit (17 becomes 24)"
+  adds_a_foot         | "adds a foot, which is 12"
+  adds_last_digit     | "adds its last digit, so 17 becomes 24"
   adds_ten_if_odd     | "adds 10 if it's odd"
   rounds_to_ten       | "rounds up to a multiple of 10"
-  rounds_to_feet      | "rounds up to whole feet (12, 24, 36...)"
-  insists_on_two_feet | "makes it at least two feet (24)"
+  rounds_to_feet      | "rounds up to whole feet, a multiple of 12"
+  insists_on_two_feet | "makes it at least two feet, which is 24"
   tops_last_fish      | "makes it at least 1 more than the last fish mentioned"
 }
 

@@ -206,9 +206,9 @@ test "there's a pause before each telling is unwound" {
   with_server(() => {
     (first, second) = play_to_the_bidding()
     _ = send(first, "bid 12\n")
-    expect not send(second, "bid 12\n").contains("but had heard")
+    expect not send(second, "bid 12\n").contains("had heard")
     for _ in 0..3 {
-      expect write_bytes(second, "", 3s).bytes().utf8_lossy().count("but had heard") == 1
+      expect write_bytes(second, "", 3s).bytes().utf8_lossy().count("had heard") == 1
     }
   })
 }

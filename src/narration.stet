@@ -84,7 +84,11 @@ fn tale_announcement(tale: Tale) -> Text {
 
 fn telling_line(telling: Telling) -> Text {
   Telling { teller, habit, heard, said } = telling
-  "  {teller.title} said {said}, but had heard {heard}. {teller.short_name} {habit.description}."
+  confession = if said == heard { "and had heard just that" } else { "but had heard only {heard}" }
+  """
+    {teller.title} said {said}, {confession}.
+      ({teller.short_name} {habit.description}.)
+    """
 }
 
 fn closing(ending: Ending) -> Text {
@@ -92,7 +96,7 @@ fn closing(ending: Ending) -> Text {
   also = if others.is_empty() {
     "No other catch grows into that tale."
   } else {
-    "These grow into the same tale, so they count too: {others.map(caught => "{caught}").join(", ")}."
+    "These grow into the same tale, and count too: {others.map(caught => "{caught}").join(", ")}."
   }
 
   habits = Relative.all.map(

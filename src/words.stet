@@ -29,11 +29,11 @@ pub fn help() -> Text {
   """
     Each relative stretches a fish story in one secret way. On your turn, send a
     catch through a chain of them, and work out their habits from what comes back.
-    Then Grandfather's fish arrives by a known chain, and you bid on its true length.
+    Then Grandfather's fish arrives by a known chain. Bid on its true length.
       join TABLE NAME       sit down (up to {max_guests} at a table)
       start                 begin a game for everyone at the table
-      whisper 17 ada bert   Ada hears 17 inches and tells Bert; only you hear the result
-      share 17 ada bert     the same, but everyone hears it (+{points_for_share}); initials will do
+      whisper 17 ada bert   Ada hears 17 and tells Bert; only you hear the result
+      share 17 ada bert     the same, but all hear it (+{points_for_share}); initials will do
       bid 17                +{points_for(:right)} if 17 would grow into Grandfather's tale,
                             or else +{points_for(:close)} if it's within {close_margin} of his catch
       notes                 the possible habits, and every clue that you've heard
