@@ -1,0 +1,124 @@
+#!/usr/bin/env python3
+"""Plays whole games at many tables of the built server at once, over real sockets.
+
+When a game ends, everything that each player was told is checked against the habits that were
+revealed. The arithmetic here is written from the habits' descriptions, apart from the server's.
+"""
+import asyncio
+import math
+import os
+import random
+import re
+import subprocess
+
+TABLES = 60  # They have one to six players each.
+PORT = int(os.environ["PORT"])
+RELATIVES = ["Ada", "Bert", "Cora", "Doug", "Edie"]
+HABITS = {
+    "doubles it": lambda n, last: 2 * n,
+    "adds half as much again, rounding up": lambda n, last: math.ceil(1.5 * n),
+    "adds 5": lambda n, last: n + 5,
+    "adds a foot, which is 12": lambda n, last: n + 12,
+    "adds its last digit, so 17 becomes 24": lambda n, last: n + int(str(n)[-1]),
+    "adds 10 if it's odd": lambda n, last: n + 10 if n % 2 else n,
+    "rounds up to a multiple of 10": lambda n, last: math.ceil(n / 10) * 10,
+    "rounds up to whole feet, a multiple of 12": lambda n, last: math.ceil(n / 12) * 12,
+    "makes it at least two feet, which is 24": lambda n, last: max(n, 24),
+    "makes it at least 1 more than the last fish mentioned": lambda n, last: max(n, last + 1),
+}
+TALE = r" > (.+) > (\d+) \(last fish: (\d+)\)"
+
+
+async def play(table, name, table_size):
+    """Plays one game at random. Returns all that was heard, the tellings asked for and the bid."""
+    reader, writer = await asyncio.open_connection("127.0.0.1", PORT)
+    writer.write(f"join {table} {name}\r\n".encode())
+    heard, tellings, bid = "", [], random.randint(1, 65)
+    while not ("=== Scores ===" in heard and heard.endswith("type: start\n")):
+        line = (await reader.readline()).decode()
+        assert line and not line.startswith("!"), heard + line
+        heard += line
+        if "At the table: " in line and line.count(",") == table_size:  # The last to come starts.
+            writer.write(b"start\n")
+        elif line.startswith(">> Your turn"):
+            voice, caught = random.choice(["whisper", "share"]), random.randint(1, 60)
+            chain = random.sample(RELATIVES, random.randint(2, 5))
+            tellings.append((voice, caught, chain))
+            writer.write(f"{voice} {caught} {' '.join(chain)}\n".encode())
+        elif line.startswith(">> What did he really catch"):
+            writer.write(f"bid {bid}\n".encode())
+    writer.close()
+    return heard, tellings, bid
+
+
+def check(name, heard, tellings, bid):
+    revealed = heard.split("=== The family's habits ===")[1]
+    habits = {who: re.search(rf"{who} (.+)\.\n", revealed)[1] for who in RELATIVES}
+
+    def retell(length, chain, last):
+        for teller in chain:
+            length = HABITS[habits[teller]](length, last)
+        return length
+
+    last_fish, own = int(re.search(r"a (\d+)-inch bass", heard)[1]), []
+    for who, caught, chain, tale, last in re.findall(r"(You whisper|\w+ shares): (\d+)" + TALE, heard):
+        chain = chain.split(" > ")
+        assert (int(tale), int(last)) == (retell(int(caught), chain, last_fish), last_fish), heard
+        if who in ("You whisper", f"{name} shares"):
+            own.append(("whisper" if who == "You whisper" else "share", int(caught), chain))
+        if who != "You whisper":
+            last_fish = int(tale)
+    assert own == tellings, heard
+    assert not re.search(r"whispers: .*\d", heard), heard
+
+    chain, tale, last = re.search(r"Grandfather's tale: \?" + TALE, heard).groups()
+    chain, tale = chain.split(" > "), int(tale)
+    caught = int(re.search(r"really caught (\d+)", heard)[1])
+    assert (retell(caught, chain, last_fish), int(last)) == (tale, last_fish), heard
+
+    unwound = re.findall(r"(\w+) said (\d+), (?:but had heard only (\d+))?.*\n  \(\1 (.+)\.\)", heard)
+    assert [(who, int(said), int(was or said), habit) for who, said, was, habit in unwound] == [
+        (chain[i], retell(caught, chain[: i + 1], last_fish), retell(caught, chain[:i], last_fish),
+         habits[chain[i]])
+        for i in (2, 1, 0)
+    ], heard
+
+    right = [n for n in range(1, 61) if retell(n, chain, last_fish) == tale]
+    listed = re.findall(r"\d+", re.search(r"really caught .*\n.*", heard)[0])
+    assert sorted(map(int, listed)) == right, heard
+
+    for_bid = 10 if retell(bid, chain, last_fish) == tale else 4 if abs(bid - caught) <= 3 else 0
+    points = for_bid + 2 * sum(voice == "share" for voice, _, _ in tellings)
+    assert f" {points}  {name}: bid {bid}," in heard, heard
+
+
+async def send_huge_line():
+    reader, writer = await asyncio.open_connection("127.0.0.1", PORT)
+    writer.write(b"join flood ann\n" + b"x" * 20_000_000 + b"\nquit\n")
+    heard = await reader.read()
+    assert heard.endswith(b"! That line is too long.\nGoodbye, and tight lines.\n"), heard
+
+
+async def play_and_check(table, name, table_size):
+    check(name, *await play(table, name, table_size))
+
+
+async def play_everywhere():
+    players = [
+        play_and_check(f"table{table}", f"player{seat}", table % 6 + 1)
+        for table in range(TABLES)
+        for seat in range(table % 6 + 1)
+    ]
+    await asyncio.wait_for(asyncio.gather(send_huge_line(), *players), 50)
+
+
+server = subprocess.Popen(
+    [os.environ["PROGRAM"], "--listen", f"127.0.0.1:{PORT}"], stdout=subprocess.PIPE
+)
+try:
+    assert server.stdout.readline().startswith(b"listening on ")
+    asyncio.run(play_everywhere())
+    server.terminate()
+    assert server.wait(10) == 0
+finally:
+    server.kill()
