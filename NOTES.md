@@ -17,3 +17,21 @@
    real catch from the server until the bidding has closed.
 6. Nobody takes my turn, and nobody bids twice.
 7. A player who leaves or goes quiet can't hold up the game.
+
+## Other rules that a player would notice
+- The order of play is drawn afresh for each game. Anyone at the table can start one.
+- Others see which relatives a whisper went through, but neither number.
+- A turn lasts 2 minutes and is then lost. The bidding lasts 3 minutes, or until everyone has bid. The
+  unwinding pauses for 2 seconds between tellings.
+- Whoever quits or is disconnected is out of that game, with their turns, bid and points. If they come
+  back, they watch. A game with no players left is called off.
+- Someone who joins during a game watches it, and plays in the next. Watchers count toward the six seats.
+- Grandfather's catch is 1 to 60 inches. Of 40 fish drawn at the deal, he sends the first for which at
+  most 10 of those lengths are right, or else the one with the fewest.
+- Tied players share the win, but nobody wins with 0 points. Points don't carry over to the next game.
+- Capitals are read as small letters. A name is 1 to 16 of a-z, 0-9, - and _. The start of a relative's
+  name will do.
+- A line that's refused gets a reply that begins with `!`, and costs nothing. But a line of more than 256
+  bytes closes the connection if the player hasn't sat down yet.
+- A connection is closed after 5 silent minutes without a seat or partway through a line, after a silent
+  hour with a seat, or when it falls 64 KB behind in reading.
