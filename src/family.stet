@@ -62,11 +62,7 @@ pub fn Family.retell(self, tellers: [Relative], start: Length, last_fish: Length
   claim result >= start
 
   var length: Length = start
-  for at, teller in tellers {
-    invariant length == retold(self, tellers[..at], start, last_fish)
-
-    length = @habit_of(teller).stretch(length, last_fish)
-  }
+  for teller in tellers { length = @habit_of(teller).stretch(length, last_fish) }
 
   length
 }

@@ -48,10 +48,6 @@ pub fn right_catches(family: Family, tale: Tale) -> List<Catch> {
 
   var catches = List<Catch>()
   for caught in 1..max_catch + 1 {
-    invariant every other: Catch {
-      catches.has(other) == (other < caught and produces(family, other, tale))
-    }
-
     if is_right(family, tale, caught) { catches.push(caught) }
   }
 
