@@ -56,6 +56,16 @@ pub spec fn produces(family: Family, start: Int, tale: Tale) -> Bool {
   retold(family, tale.chain, start, tale.last_fish) == tale.length
 }
 
+// The teller at this position heard what the earlier ones made of the catch, and stretched that.
+pub spec fn is_telling_at(family: Family, story: Story, at: Int, telling: Telling) -> Bool {
+  tale = story.tale
+  0 <= at < tale.chain.size
+    and telling.teller == tale.chain[at]
+    and telling.habit == family.habit_of(telling.teller)
+    and telling.heard == retold(family, tale.chain[..at], story.caught, tale.last_fish)
+    and telling.said == stretched(telling.habit, telling.heard, tale.last_fish)
+}
+
 // Returns what the last of the tellers says.
 pub fn Family.retell(self, tellers: [Relative], start: Length, last_fish: Length) -> Length {
   claim result == retold(self, tellers, start, last_fish)
@@ -77,6 +87,7 @@ pub fn Family.tell(self, caught: Catch, chain: Chain, last_fish: Length) -> Stor
 // Returns the telling at this position in the story's chain.
 pub fn Family.telling_at(self, story: Story, at: Size) -> Telling {
   require at < story.tale.chain.size
+  claim is_telling_at(self, story, at, result)
 
   Tale { chain, last_fish, .. } = story.tale
   habit = @habit_of(chain[at])

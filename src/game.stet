@@ -5,6 +5,7 @@ import ./event { Event }
 import ./family { Catch, Chain, Family, Story, produces }
 import ./grandfather { Candidates }
 import ./habit { Length }
+import ./history { leads_back_to_catch, unwinds, unwound_tellings }
 import ./name { Name }
 import ./score { Ending, Player, is_fair }
 
@@ -47,6 +48,16 @@ pub type Game {
   claim if story_of(@phase) is some(story) { produces(@family, story.caught, story.tale) }
   claim @phase is :abandoned or every event in @events { is_about(story_of(@phase), event) }
   claim @phase is :telling or @turns.is_empty() or @phase is :abandoned
+  // What has happened is never changed afterward.
+  claim every method { (old @events).is_prefix_of(@events) }
+  // That same story is unwound from its last telling to its first, with none left out or repeated.
+  claim match @phase {
+    :telling | :bidding(_) => unwound_tellings(@events).is_empty()
+    :unwinding(story, left) => unwinds(@family, story, unwound_tellings(@events), left)
+    :ended(story) => unwinds(@family, story, unwound_tellings(@events), 0)
+    :abandoned => true
+  }
+  claim if @phase is :ended(story) { leads_back_to_catch(story, unwound_tellings(@events)) }
 
 spec fn story_of(phase: Phase) -> Story? {
   match phase {

@@ -1,0 +1,28 @@
+// What a game's events add up to. The claims in game.stet are stated in these terms, so that
+// they're about what players were told, and not only about what the game stores.
+import ./event { Event }
+import ./family { Family, Story, Telling, is_telling_at }
+
+// The tellings of Grandfather's story that have been revealed, in the order they were revealed.
+pub spec fn unwound_tellings(events: [Event]) -> [Telling] {
+  last = events.last() else return []
+  earlier = unwound_tellings(events[..events.size - 1])
+  if last is :unwound(telling) { earlier + [telling] } else { earlier }
+}
+
+// These are the story's own tellings, from the last one backward, and `left` are still to come.
+pub spec fn unwinds(family: Family, story: Story, tellings: [Telling], left: Int) -> Bool {
+  size = story.tale.chain.size
+  tellings.size + left == size
+    and every step, telling in tellings { is_telling_at(family, story, size - 1 - step, telling) }
+}
+
+// A listener can follow the tellings from the announced tale to the real catch: each teller heard
+// just what the next to be revealed had said, and none of them made the fish smaller.
+pub spec fn leads_back_to_catch(story: Story, tellings: [Telling]) -> Bool {
+  tellings.size >= 1
+    and tellings[0].said == story.tale.length
+    and tellings[tellings.size - 1].heard == story.caught
+    and (every step in 1..tellings.size { tellings[step].said == tellings[step - 1].heard })
+    and every telling in tellings { telling.said >= telling.heard }
+}
