@@ -5,9 +5,9 @@ import ./event { Event }
 import ./family { Catch, Chain, Family, Story, produces }
 import ./grandfather { Candidates }
 import ./habit { Length }
-import ./history { leads_back_to_catch, unwinds, unwound_tellings }
+import ./history { is_record_of, leads_back_to_catch, unwinds, unwound_tellings }
 import ./name { Name }
-import ./score { Ending, Player, is_fair }
+import ./score { Ending, Player, is_fair, is_ranked, lists_each_player, points_earned }
 
 pub type Voice = whisper | share
 
@@ -58,6 +58,15 @@ pub type Game {
     :abandoned => true
   }
   claim if @phase is :ended(story) { leads_back_to_catch(story, unwound_tellings(@events)) }
+  // Each player is credited with their own shares and their own bid.
+  claim every name, player in @players { is_record_of(@events, name, player) }
+  // The scoreboard comes only once, when the story has been unwound, and it has every player.
+  claim every at, event in @events {
+    (event is :ended(_)) == (@phase is :ended(_) and at == @events.size - 1)
+  }
+  claim if @phase is :ended(_) {
+    @events.last() is some(:ended(ending)) and lists_each_player(ending.scores, @players)
+  }
 
 spec fn story_of(phase: Phase) -> Story? {
   match phase {
@@ -85,8 +94,10 @@ spec fn is_true_of(family: Family, event: Event) -> Bool {
     :shared(_, story) | :whispered(_, story) => produces(family, story.caught, story.tale)
     :unwound(telling) => telling.habit == family.habit_of(telling.teller)
     :ended(ending) => {
-      ending.family == family
-        and every score in ending.scores { is_fair(family, ending.story, score) }
+      ending.family == family and is_ranked(ending.scores) and every score in ending.scores {
+        is_fair(family, ending.story, score)
+          and score.points == points_earned(family, ending.story, score.player)
+      }
     }
     else => true
   }
@@ -101,6 +112,8 @@ table turns_each(player_count: Int) -> Int {
 
 // Starts a game in which the players, whose names all differ, take turns in the order given.
 pub fn Game.new(names: [Name], deal: Deal) -> Game {
+  claim every name: Name { result.players.has(name) == names.has(name) }
+
   rounds = turns_each(names.size)
   var turns = List<Name>()
   for _ in 0..rounds { turns.extend(names) }
@@ -264,6 +277,11 @@ fn Game.has_every_bid(self) -> Bool { @players.all((_, player) => player.bid is 
 
 fn Game.open_bids(edit self, story: Story) {
   proved require @phase == :bidding(story)
+
+  // Each player's bid is shown beside their own name.
+  claim @events.last() is some(:bids_opened(bids))
+    and bids.size == @players.size
+    and every at, entry in @players.entry_list() { bids[at] == (entry.key, entry.value.bid) }
 
   @phase = :unwinding(story, story.tale.chain.size)
   @events.push(:bids_opened(@players.map((name, player) => (name, player.bid))))

@@ -2,6 +2,9 @@
 // they're about what players were told, and not only about what the game stores.
 import ./event { Event }
 import ./family { Family, Story, Telling, is_telling_at }
+import ./habit { Length }
+import ./name { Name }
+import ./score { Player }
 
 // The tellings of Grandfather's story that have been revealed, in the order they were revealed.
 pub spec fn unwound_tellings(events: [Event]) -> [Telling] {
@@ -25,4 +28,21 @@ pub spec fn leads_back_to_catch(story: Story, tellings: [Telling]) -> Bool {
     and tellings[tellings.size - 1].heard == story.caught
     and (every step in 1..tellings.size { tellings[step].said == tellings[step - 1].heard })
     and every telling in tellings { telling.said >= telling.heard }
+}
+
+pub spec fn share_count(events: [Event], name: Name) -> Int {
+  events.count(event => event is :shared(player, _) and player == name)
+}
+
+// Every bid that this player has placed.
+pub spec fn bids_by(events: [Event], name: Name) -> [Length] {
+  last = events.last() else return []
+  earlier = bids_by(events[..events.size - 1], name)
+  if last is :bid_placed(player, bid) and player == name { earlier + [bid] } else { earlier }
+}
+
+// The record holds just what this player has done: all of their shares, and their only bid.
+pub spec fn is_record_of(events: [Event], name: Name, record: Player) -> Bool {
+  bids = bids_by(events, name)
+  record.shares == share_count(events, name) and bids.size <= 1 and record.bid == bids.first()
 }

@@ -1,4 +1,6 @@
 import ./family { Telling }
+import ./fixtures { sample_family }
+import ./score { Player }
 
 test "a telling that changed nothing isn't called a stretch" {
   telling = Telling { teller: :bert, habit: :rounds_to_ten, heard: 24, said: 30 }
@@ -10,3 +12,31 @@ test "a telling that changed nothing isn't called a stretch" {
 
 expect winners_line([]) == "Nobody scored. The fish wins."
 expect winners_line(["ann", "bob"]) == "ann and bob share the win!"
+
+test "the scoreboard shows each player's own bid and shares" {
+  story = sample_family.tell(12, [:ada, :doug], 20)
+  players = Map<Name, Player>.of_pairs([
+    ("ann", Player { shares: 1 }),
+    ("bob", Player { shares: 3, bid: 15 }),
+    ("cy", Player { bid: 16 }),
+    ("di", Player { shares: 2, bid: 12 }),
+  ])
+  expect narrate(:ended(Ending(sample_family, story, players)), "ann") == """
+    Grandfather really caught 12 inches.
+    No other catch grows into that tale.
+
+    === The family's habits ===
+      Aunt Ada doubles it.
+      Uncle Bert rounds up to a multiple of 10.
+      Cousin Cora makes it at least 1 more than the last fish mentioned.
+      Great-Uncle Doug adds 5.
+      Nana Edie adds its last digit, so 17 becomes 24.
+
+    === Scores ===
+      14  di: bid 12, right (+10); shared 2 (+4)
+      10  bob: bid 15, close (+4); shared 3 (+6)
+       2  ann: no bid; shared 1 (+2)
+       0  cy: bid 16, wrong (+0); shared 0 (+0)
+    di wins!
+    """
+}

@@ -28,9 +28,40 @@ pub spec fn is_fair(family: Family, story: Story, score: Score) -> Bool {
   (score.verdict is :right) == is_right and if is_right { for_bid == 10 } else { 0 <= for_bid < 10 }
 }
 
+// The points, as README.md gives them.
+pub spec fn points_earned(family: Family, story: Story, player: Player) -> Int {
+  for_bid = match player.bid {
+    some(bid) if produces(family, bid, story.tale) => 10
+    some(bid) if story.caught - 3 <= bid <= story.caught + 3 => 4
+    else => 0
+  }
+
+  2 * player.shares + for_bid
+}
+
+// Each player has one line, which holds their own bid and shares, and nobody else has any.
+pub spec fn lists_each_player(scores: [Score], players: Map<Name, Player>) -> Bool {
+  scores.size == players.size
+    and (every name, _ in players {
+      any score in scores { score.name == name }
+    })
+    and every score in scores { players.get(score.name) == score.player }
+}
+
+pub spec fn is_ranked(scores: [Score]) -> Bool {
+  every later in 0..scores.size {
+    every earlier in 0..later { scores[earlier].points >= scores[later].points }
+  }
+}
+
 pub fn Ending.new(family: Family, story: Story, players: Map<Name, Player>) -> Ending {
   claim result.family == family and result.story == story
   claim every score in result.scores { is_fair(family, story, score) }
+  claim every score in result.scores { score.points == points_earned(family, story, score.player) }
+  claim lists_each_player(result.scores, players) and is_ranked(result.scores)
+  claim every caught: Catch {
+    result.right_catches.has(caught) == produces(family, caught, story.tale)
+  }
 
   var scores = players.map((name, player) => score_player(family, story, name, player))
   scores.sort_by(score => -score.points)
@@ -38,7 +69,8 @@ pub fn Ending.new(family: Family, story: Story, players: Map<Name, Player>) -> E
 }
 
 fn score_player(family: Family, story: Story, name: Name, player: Player) -> Score {
-  claim is_fair(family, story, result)
+  claim is_fair(family, story, result) and result.points == points_earned(family, story, player)
+  claim result.name == name and result.player == player
 
   verdict: Verdict = if player.bid is some(bid) {
     grandfather.judge(family, story, bid)
@@ -49,8 +81,18 @@ fn score_player(family: Family, story: Story, name: Name, player: Player) -> Sco
   Score { name, player, verdict, points: player.shares * points_for_share + points_for(verdict) }
 }
 
+spec fn is_winning(scores: [Score], score: Score) -> Bool {
+  score.points > 0 and every rival in scores { rival.points <= score.points }
+}
+
 // Everyone with the highest score wins, unless that's 0.
 pub fn Ending.winners(self) -> List<Name> {
+  claim if is_ranked(@scores) {
+    every name: Name {
+      result.has(name) == any score in @scores { score.name == name and is_winning(@scores, score) }
+    }
+  }
+
   @scores
     .filter(score => score.points > 0 and score.points == @scores[0].points)
     .map(score => score.name)
