@@ -2,10 +2,12 @@
 // read them, so nothing outside this module can reach a secret.
 import ./deal { Deal }
 import ./event { Event }
-import ./family { Catch, Chain, Family, Story, produces }
+import ./family { Catch, Chain, Family, Story, produces, retold }
 import ./grandfather { Candidates }
 import ./habit { Length }
-import ./history { is_record_of, leads_back_to_catch, unwinds, unwound_tellings }
+import ./history {
+  is_record_of, last_fish_mentioned, last_fish_used, leads_back_to_catch, unwinds, unwound_tellings,
+}
 import ./name { Name }
 import ./score { Ending, Player, is_fair, is_ranked, lists_each_player, points_earned }
 
@@ -34,7 +36,7 @@ pub type Game {
   turns: List<Name>,           // The turns that are left, starting with the current one.
   last_fish: Length,
   phase: Phase = :telling,
-  events: List<Event> = [],
+  events: List<Event>,
 }
   // A relative keeps the same habit all game.
   claim every method { @family == old @family }
@@ -50,7 +52,13 @@ pub type Game {
   claim @phase is :telling or @turns.is_empty() or @phase is :abandoned
   // What has happened is never changed afterward.
   claim every method { (old @events).is_prefix_of(@events) }
-  // That same story is unwound from its last telling to its first, with none left out or repeated.
+  // Every tale, including Grandfather's, goes by the last fish that the table had heard of by then.
+  claim last_fish_mentioned(@events) == @last_fish
+  claim every at, event in @events {
+    if last_fish_used(event) is some(used) { last_fish_mentioned(@events[..at]) == used }
+  }
+  // Grandfather's story is unwound from its last telling to its first, with none left out or
+  // repeated.
   claim match @phase {
     :telling | :bidding(_) => unwound_tellings(@events).is_empty()
     :unwinding(story, left) => unwinds(@family, story, unwound_tellings(@events), left)
@@ -113,6 +121,7 @@ table turns_each(player_count: Int) -> Int {
 // Starts a game in which the players, whose names all differ, take turns in the order given.
 pub fn Game.new(names: [Name], deal: Deal) -> Game {
   claim every name: Name { result.players.has(name) == names.has(name) }
+  claim result.family == deal.family and result.last_fish == deal.first_fish
 
   rounds = turns_each(names.size)
   var turns = List<Name>()
@@ -124,9 +133,9 @@ pub fn Game.new(names: [Name], deal: Deal) -> Game {
     players: Map.of(names, name => (name, Player {})),
     turns,
     last_fish: deal.first_fish,
+    events: [:began(names, rounds, deal.first_fish)],
   }
 
-  game.events.push(:began(names, rounds, deal.first_fish))
   game.begin_turn()
   game
 }
@@ -170,7 +179,11 @@ pub fn Game.tell(edit self, name: Name, voice: Voice, caught: Catch, chain: Chai
       and story.tale.last_fish == old @last_fish
   }
 
-  // The last fish is public, so a whisper mustn't change it.
+  // A shared tale becomes the last fish. That's public, so a whisper mustn't change it.
+  claim if succeeds and voice is :share {
+    @last_fish == retold(@family, chain, caught, old @last_fish)
+  }
+
   claim if voice is :whisper { @last_fish == old @last_fish }
 
   if not @players.has(name) { fail Refusal.not_playing }

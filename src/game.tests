@@ -56,6 +56,17 @@ test "the fish to top is the last one that was shared" {
   expect game.last_event() == :turn_began("ann", 1, 46)
 }
 
+test "Grandfather's tale tops the fish of the very last share" {
+  candidates = [Candidate { caught: 12, chain: [:cora, :doug] }]
+  var game = Game(["ann"], Deal { ..sample_deal, candidates })
+  game.tell("ann", :share, 60, [:ada, :doug])
+  game.time_out()
+  game.whisper_anything("ann")
+  game.tell("ann", :share, 20, [:ada, :doug])
+  expect game.last_event()
+    == :tale_arrived(Tale { chain: [:cora, :doug], last_fish: 45, length: 51 })
+}
+
 test "a player who leaves gives up their turns, and the last one ends the game" {
   var game = new_game(["ann", "bob", "cy"])
   game.leave("bob")

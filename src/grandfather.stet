@@ -25,7 +25,10 @@ pub fn draw_candidates(edit rng: Rng) -> Candidates {
 // nearest. That can't be settled at the deal, because a relative who tops a long last fish turns
 // every catch into the same tale.
 pub fn choose_story(family: Family, candidates: Candidates, last_fish: Length) -> Story {
-  claim produces(family, result.caught, result.tale)
+  claim produces(family, result.caught, result.tale) and result.tale.last_fish == last_fish
+  claim any sent in candidates {
+    sent.caught == result.caught and sent.chain == result.tale.chain
+  }
 
   chosen = candidates.min_by(candidate => {
     story = family.tell(candidate.caught, candidate.chain, last_fish)

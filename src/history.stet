@@ -46,3 +46,22 @@ pub spec fn is_record_of(events: [Event], name: Name, record: Player) -> Bool {
   bids = bids_by(events, name)
   record.shares == share_count(events, name) and bids.size <= 1 and record.bid == bids.first()
 }
+
+// The last fish that the whole table heard of: the latest shared tale, or else the opening fish.
+pub spec fn last_fish_mentioned(events: [Event]) -> Length? {
+  match try events.last() {
+    :began(_, _, first_fish) => first_fish
+    :shared(_, story) => story.tale.length
+    else => last_fish_mentioned(events[..events.size - 1])
+  }
+}
+
+// If the event is a tale or a prompt, returns the last fish that it goes by.
+pub spec fn last_fish_used(event: Event) -> Length? {
+  match event {
+    :shared(_, story) | :whispered(_, story) => story.tale.last_fish
+    :tale_arrived(tale) => tale.last_fish
+    :turn_began(_, _, last_fish) => last_fish
+    else => none
+  }
+}
