@@ -91,6 +91,18 @@ spec fn is_about(grandfathers: Story?, event: Event) -> Bool {
   }
 }
 
+spec fn leaves_others_alone(
+  before: Map<Name, Player>,
+  after: Map<Name, Player>,
+  name: Name,
+) -> Bool {
+  every other: Name { other == name or after.get(other) == before.get(other) }
+}
+
+spec fn awaits_a_bid(players: Map<Name, Player>) -> Bool {
+  any _, player in players { player.bid is none }
+}
+
 spec fn Game.keeps_secrets(self) -> Bool { @phase is :telling | :bidding(_) }
 
 spec fn gives_secrets_away(event: Event) -> Bool {
@@ -122,6 +134,12 @@ table turns_each(player_count: Int) -> Int {
 pub fn Game.new(names: [Name], deal: Deal) -> Game {
   claim every name: Name { result.players.has(name) == names.has(name) }
   claim result.family == deal.family and result.last_fish == deal.first_fish
+
+  // Play goes round the table, and everyone gets the same number of turns.
+  claim result.turns.size == names.size * turns_each(names.size)
+  claim names.is_prefix_of(result.turns) and every at in names.size..result.turns.size {
+    result.turns[at] == result.turns[at - names.size]
+  }
 
   rounds = turns_each(names.size)
   var turns = List<Name>()
@@ -168,6 +186,9 @@ pub fn Game.tell(edit self, name: Name, voice: Voice, caught: Catch, chain: Chai
   claim succeeds == old (@phase is :telling and @players.has(name) and @turns.first() == name)
   claim if succeeds { @turns == (old @turns)[1..] } else { identical(self, old self) }
 
+  claim leaves_others_alone(old @players, @players, name)
+    and @players.has(name) == old @players.has(name)
+
   // The story that's recorded is the one that was asked for, and a whisper is recorded as one.
   claim if succeeds {
     event = @events[old @events.size]
@@ -209,9 +230,10 @@ pub fn Game.bid(edit self, name: Name, length: Length) {
   claim succeeds
     == old (@phase is :bidding(_) and @players.has(name) and @players[name].bid is none)
   claim if succeeds { @players[name].bid == length } else { identical(self, old self) }
-  claim every other: Name {
-    other == name or @players.get(other) == (old @players).get(other)
-  }
+  claim leaves_others_alone(old @players, @players, name)
+
+  // The last bid closes the bidding, and no earlier one does.
+  claim if succeeds { (@phase is :bidding(_)) == awaits_a_bid(@players) }
 
   if not @players.has(name) { fail Refusal.not_playing }
   if @phase is :telling { fail Refusal.too_early_to_bid }
@@ -230,6 +252,15 @@ pub fn Game.time_limit_since(self, from: Size) -> Duration? {
 
 // Moves the game on when its clock has run out.
 pub fn Game.time_out(edit self) {
+  // The current turn is lost, and no other. Everyone keeps their bid and their shares.
+  claim if old @phase is :telling {
+    @turns == (old @turns)[1..] and @events[old @events.size] == :turn_missed((old @turns)[0])
+  } else {
+    @turns == old @turns
+  }
+
+  claim identical(@players, old @players) and @last_fish == old @last_fish
+
   match @phase {
     :telling => {
       @events.push(:turn_missed(@turns[0]))
@@ -250,6 +281,17 @@ pub fn Game.time_out(edit self) {
 
 // Takes a player out of the game, with their turns and points. It does nothing for an onlooker.
 pub fn Game.leave(edit self, name: Name) {
+  claim if old (@is_over() or not @players.has(name)) {
+    identical(self, old self)
+  } else {
+    not @players.has(name) and @turns == (old @turns).filter(player => player != name)
+  }
+
+  // The others keep their bids and shares, and the game goes on for as long as they need it to.
+  claim leaves_others_alone(old @players, @players, name) and @last_fish == old @last_fish
+  claim if @phase is :abandoned { @players.is_empty() or old @phase is :abandoned }
+  claim if old @phase is :bidding(_) and awaits_a_bid(@players) { @phase == old @phase }
+
   if @is_over() or not @players.has(name) { return }
   had_the_turn = @turns.first() == name
   @players.retain((player, _) => player != name)
