@@ -24,6 +24,12 @@ fn has_no_repeats(tellers: [Relative]) -> Bool {
   tellers.all(teller => tellers.count(other => other == teller) == 1)
 }
 
+pub proof fn has_at_most_five_tellers(chain: Chain) {
+  claim chain.size <= 5
+
+  pigeonhole_in_range(chain, teller => Int(teller), 0, 5)
+}
+
 // What comes out of a chain, with the facts other than the catch and the habits that shaped it.
 pub data Tale { chain: Chain, last_fish: Length, length: Length }
 

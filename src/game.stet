@@ -2,7 +2,7 @@
 // read them, so nothing outside this module can reach a secret.
 import ./deal { Deal }
 import ./event { Event }
-import ./family { Catch, Chain, Family, Story, produces, retold }
+import ./family { Catch, Chain, Family, Story, has_at_most_five_tellers, produces, retold }
 import ./grandfather { Candidates }
 import ./habit { Length }
 import ./history {
@@ -68,12 +68,26 @@ pub type Game {
   claim if @phase is :ended(story) { leads_back_to_catch(story, unwound_tellings(@events)) }
   // Each player is credited with their own shares and their own bid.
   claim every name, player in @players { is_record_of(@events, name, player) }
+  claim if @phase is :telling {
+    every _, player in @players { player.bid is none }
+  }
   // The scoreboard comes only once, when the story has been unwound, and it has every player.
   claim every at, event in @events {
     (event is :ended(_)) == (@phase is :ended(_) and at == @events.size - 1)
   }
   claim if @phase is :ended(_) {
     @events.last() is some(:ended(ending)) and lists_each_player(ending.scores, @players)
+  }
+  // Only players have turns, so the game never waits for someone who has left or has already moved.
+  // The helpers that are let off run partway through a move.
+  claim every name in @turns { @players.has(name) }
+  claim every method except [end_turn, begin_turn, open_bids] {
+    if old @waits_rightly() { @waits_rightly() }
+  }
+  // Nobody can stall: nothing moves the end further off, and the clock only restarts as it nears.
+  claim every method except [begin_turn] {
+    @timeouts_left() <= old @timeouts_left()
+      and if @restarted_clock(old @events.size) { @timeouts_left() < old @timeouts_left() }
   }
 
 spec fn story_of(phase: Phase) -> Story? {
@@ -101,6 +115,33 @@ spec fn leaves_others_alone(
 
 spec fn awaits_a_bid(players: Map<Name, Player>) -> Bool {
   any _, player in players { player.bid is none }
+}
+
+// Whoever has the turn has just been told so, and the bidding is only open if someone has yet to
+// bid.
+spec fn Game.waits_rightly(self) -> Bool {
+  match @phase {
+    :telling => @events.last() is some(:turn_began(name, _, _)) and @turns.first() == name
+    :bidding(_) => awaits_a_bid(@players)
+    else => true
+  }
+}
+
+// The game ends after at most this many timeouts. After the turns, there's one for the bidding, one
+// for each of up to five tellings, and one before the scores.
+spec fn Game.timeouts_left(self) -> Int {
+  claim result >= 0 and (result == 0) == @is_over()
+
+  match @phase {
+    :telling => @turns.size + 7
+    :bidding(story) => story.tale.chain.size + 2
+    :unwinding(_, left) => left + 1
+    :ended(_) | :abandoned => 0
+  }
+}
+
+pub spec fn Game.restarted_clock(self, from: Int) -> Bool {
+  any at in max(from, 0)..@events.size { @events[at].time_limit() is not none }
 }
 
 spec fn Game.keeps_secrets(self) -> Bool { @phase is :telling | :bidding(_) }
@@ -134,6 +175,7 @@ table turns_each(player_count: Int) -> Int {
 pub fn Game.new(names: [Name], deal: Deal) -> Game {
   claim every name: Name { result.players.has(name) == names.has(name) }
   claim result.family == deal.family and result.last_fish == deal.first_fish
+  claim result.restarted_clock(0) and (names.is_empty() or result.waits_rightly())
 
   // Play goes round the table, and everyone gets the same number of turns.
   claim result.turns.size == names.size * turns_each(names.size)
@@ -247,6 +289,8 @@ pub fn Game.bid(edit self, name: Name, length: Length) {
 
 // Returns the time allowed from now, if an event from position `from` on has restarted the clock.
 pub fn Game.time_limit_since(self, from: Size) -> Duration? {
+  claim (result is not none) == @restarted_clock(from)
+
   @events[from..].filter_map(event => event.time_limit()).last()
 }
 
@@ -260,6 +304,10 @@ pub fn Game.time_out(edit self) {
   }
 
   claim identical(@players, old @players) and @last_fish == old @last_fish
+
+  // The clock alone brings the game to its end.
+  claim @is_over()
+    or (@restarted_clock(old @events.size) and @timeouts_left() < old @timeouts_left())
 
   match @phase {
     :telling => {
@@ -322,6 +370,7 @@ fn Game.begin_turn(edit self) {
     }
     none => {
       story = grandfather.choose_story(@family, @candidates, @last_fish)
+      proof has_at_most_five_tellers(story.tale.chain)
       @phase = :bidding(story)
       @events.push(:tale_arrived(story.tale))
     }

@@ -21,8 +21,18 @@ pub type Room {
   deadline: MonotonicTime? = none,  // This is set while there's a game.
 }
   claim @guests.size <= max_guests
+  // A game always has a deadline. `follow_events` is what gives a new game its first.
+  claim every method except [follow_events] {
+    if old @has_clock_set() { @has_clock_set() }
+  }
 
-pub fn Room.new() -> Room { Room {} }
+spec fn Room.has_clock_set(self) -> Bool { (@game is none) == (@deadline is none) }
+
+pub fn Room.new() -> Room {
+  claim result.has_clock_set()
+
+  Room {}
+}
 
 pub fn Room.is_empty(self) -> Bool { @guests.is_empty() }
 
