@@ -14,3 +14,13 @@ pub const sample_deal = Deal {
   first_fish: 20,
   candidates: [Candidate { caught: 12, chain: [:ada, :bert, :doug] }],
 }
+
+// Every habit here differs from the sample's, and so does Grandfather's catch. But his tale is the
+// same, since 8 grows to 20, 25 and 35.
+pub const twin_deal = Deal {
+  family: Family {
+    habits: [:adds_a_foot, :adds_five, :insists_on_two_feet, :adds_ten_if_odd, :rounds_to_feet],
+  },
+  first_fish: 20,
+  candidates: [Candidate { caught: 8, chain: [:ada, :bert, :doug] }],
+}

@@ -74,7 +74,13 @@ fn Room.start(edit self, starter: Name) {
   if @game is not none { return @tell(starter, words.game_under_way) }
   var rng = random.new(Random.bytes(8).load_le64(0)), players = @guests.keys()
   rng.shuffle(edit players)
-  @game = Game(players, Deal.draw(edit rng))
+  @begin(players, Deal.draw(edit rng))
+}
+
+fn Room.begin(edit self, players: [Name], deal: Deal) {
+  claim @has_clock_set()
+
+  @game = Game(players, deal)
   @follow_events(from: 0)
 }
 
@@ -89,8 +95,10 @@ pub fn Room.is_overdue(self, now: MonotonicTime) -> Bool {
 
 // Moves the game on if its time has run out.
 pub fn Room.check_clock(edit self) {
-  if @is_overdue(Clock.monotonic()) { @play((edit game) => game.time_out()) }
+  if @is_overdue(Clock.monotonic()) { @time_out() }
 }
+
+fn Room.time_out(edit self) { @play((edit game) => game.time_out()) }
 
 // Makes a guest's move, or tells them why they can't.
 fn Room.make_move(edit self, name: Name, move: fn(edit Game) fails Refusal) {

@@ -1,3 +1,7 @@
+import random { Rng }
+import ./family { Relative }
+import ./fixtures { sample_deal, twin_deal }
+
 test "a guest who reads nothing is cut off, and the others aren't" {
   var room = Room()
   room.join("ann")
@@ -12,4 +16,116 @@ test "a guest who reads nothing is cut off, and the others aren't" {
   expect outbox.is_last
   expect outbox.text.ends_with("\nYou fell too far behind. Goodbye.\n")
   expect outbox.text.size < max_outbox_size + 100
+}
+
+// Two tables at which the same things happen, apart from Ann's secrets and perhaps the deal. Zed
+// only watches. If Ann leaves, someone else sits down under her name.
+type Twins { left: Room, right: Room, twin: Deal, bids_differ: Bool, has_ann_left: Bool = false }
+
+const everyone: List<Name> = ["ann", "bob", "cy", "zed"]
+
+fn Twins.new(twin: Deal, bids_differ: Bool) -> Twins {
+  var left = Room()
+  for name in everyone { left.join(name) }
+  var right = copy left
+  left.begin(["ann", "bob", "cy"], sample_deal)
+  right.begin(["ann", "bob", "cy"], twin)
+  Twins { left, right, twin, bids_differ }
+}
+
+fn Twins.both<E>(edit self, change: fn(edit Room) fails E) {
+  change(edit @left)
+  change(edit @right)
+}
+
+fn Twins.has_secrets(self, name: Name) -> Bool { name == "ann" and not @has_ann_left }
+
+// Nobody who is compared hears a tale that would tell the two families apart.
+fn Twins.tell(edit self, name: Name, edit rng: Rng) {
+  if rng.below(2) == 0 and @has_secrets(name) {
+    chain = rng.sample(Relative.all, rng.between(2, 5))
+    @left.run(name, :tell(:whisper, rng.between(1, 60), chain))
+    @right.run(name, :tell(:whisper, rng.between(1, 60), chain))
+    return
+  }
+
+  last_fish = @left.last_fish()
+  loop {  // This ends, since both families make 39 of 17 through Ada and Doug.
+    (caught, chain) = (rng.between(1, 60), rng.sample(Relative.all, rng.between(2, 5)))
+    tale = sample_deal.family.retell(chain, caught, last_fish)
+    if tale == @twin.family.retell(chain, caught, last_fish) {
+      command = Command.tell(if rng.below(2) == 0 { :whisper } else { :share }, caught, chain)
+      return @both((edit room) => room.run(name, command))
+    }
+  }
+}
+
+fn Room.last_fish(self) -> Int {
+  game = @game else panic("a game is under way")
+  var last_fish = sample_deal.first_fish
+  for event in game.events_seen_by("zed") {
+    if event is :shared(_, story) { last_fish = story.tale.length }
+  }
+
+  last_fish
+}
+
+// Most bids are near Grandfather's two catches, so that they're often right at just one table.
+fn Twins.bid(edit self, name: Name, edit rng: Rng) {
+  (bid, other) = (rng.between(1, 20), rng.between(1, 70))
+  @left.run(name, :bid(bid))
+  @right.run(name, :bid(if @bids_differ and @has_secrets(name) { other } else { bid }))
+}
+
+// Moves are made in turn and out of it, so every refusal comes up. Bob stays to the end.
+fn Twins.take_step(edit self, edit rng: Rng) {
+  name = everyone[rng.below(everyone.size)]
+  match rng.below(40) {
+    0 if name != "bob" => {
+      @both((edit room) => room.leave(name))
+      @both((edit room) => room.join(name))
+      if name == "ann" { @has_ann_left = true }
+    }
+    0..=2 => @both((edit room) => room.time_out())
+    3 => @both((edit room) => room.run(name, :start))
+    4 => @both((edit room) => room.run(name, :who))
+    5 => @both((edit room) => room.run(name, :help))
+    6..=12 => @both((edit room) => room.run(name, :notes))
+    13..=22 => @bid(name, edit rng)
+    else => @tell(name, edit rng)
+  }
+}
+
+// Returns what each guest but Ann has been sent at the two tables since this was last called.
+fn Twins.take_texts(edit self) -> List<(Text, Text)> {
+  var texts = List<(Text, Text)>()
+  for name in everyone {
+    pair = (@left.take_output(name).text, @right.take_output(name).text)
+    if not @has_secrets(name) { texts.push(pair) }
+  }
+
+  texts
+}
+
+test "until the bids open, no text depends on a habit, the real catch or another's secrets" (
+  seed: u64,
+) {
+  var rng = random.new(seed), twins = Twins(twin_deal, bids_differ: true)
+  loop {
+    texts = twins.take_texts()
+    for (left, right) in texts {
+      expect left.cut_text("The bids:").0 == right.cut_text("The bids:").0
+    }
+
+    if texts.any(((left, _)) => left.contains("The bids:")) { return }
+    twins.take_step(edit rng)
+  }
+}
+
+test "no text depends on another's whisper, even when all else is revealed" (seed: u64) {
+  var rng = random.new(seed), twins = Twins(sample_deal, bids_differ: false)
+  while twins.left.game is not none {
+    twins.take_step(edit rng)
+    for (left, right) in twins.take_texts() { expect left == right }
+  }
 }
