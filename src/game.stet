@@ -1,5 +1,7 @@
 // The rules of one game. It records what happens as events, and `events_seen_by` is the only way to
 // read them, so nothing outside this module can reach a secret.
+part game_secrecy
+
 import ./deal { Deal }
 import ./event { Event }
 import ./family { Catch, Chain, Family, Story, has_at_most_five_tellers, produces, retold }
@@ -50,6 +52,11 @@ pub type Game {
   claim if story_of(@phase) is some(story) { produces(@family, story.caught, story.tale) }
   claim @phase is :abandoned or every event in @events { is_about(story_of(@phase), event) }
   claim @phase is :telling or @turns.is_empty() or @phase is :abandoned
+  // His choice depends on nothing but the deal and the last fish, so it can't give a whisper away.
+  claim every method { @candidates == old @candidates }
+  claim if story_of(@phase) is some(story) {
+    if grandfather.choose_story(@family, @candidates, @last_fish) returns chosen { story == chosen }
+  }
   // What has happened is never changed afterward.
   claim every method { (old @events).is_prefix_of(@events) }
   // Every tale, including Grandfather's, goes by the last fish that the table had heard of by then.
@@ -171,6 +178,12 @@ table turns_each(player_count: Int) -> Int {
   else  => 2
 }
 
+spec fn in_rounds(names: [Name], rounds: Int) -> [Name] {
+  claim rounds <= 0 or names.is_prefix_of(result)
+
+  if rounds <= 0 { [] } else { in_rounds(names, rounds - 1) + names }
+}
+
 // Starts a game in which the players, whose names all differ, take turns in the order given.
 pub fn Game.new(names: [Name], deal: Deal) -> Game {
   claim every name: Name { result.players.has(name) == names.has(name) }
@@ -178,14 +191,23 @@ pub fn Game.new(names: [Name], deal: Deal) -> Game {
   claim result.restarted_clock(0) and (names.is_empty() or result.waits_rightly())
 
   // Play goes round the table, and everyone gets the same number of turns.
-  claim result.turns.size == names.size * turns_each(names.size)
-  claim names.is_prefix_of(result.turns) and every at in names.size..result.turns.size {
-    result.turns[at] == result.turns[at - names.size]
+  claim result.turns == in_rounds(names, turns_each(names.size))
+  claim every _, player in result.players { player == Player {} }
+  claim if names.first() is some(first) {
+    result.phase is :telling
+      and result.events == [
+        :began(names, turns_each(names.size), deal.first_fish),
+        :turn_began(first, result.turns.count(turn => turn == first), deal.first_fish),
+      ]
   }
 
   rounds = turns_each(names.size)
   var turns = List<Name>()
-  for _ in 0..rounds { turns.extend(names) }
+  for round in 0..rounds {
+    invariant turns == in_rounds(names, round)
+
+    turns.extend(names)
+  }
 
   var game = Game {
     family: deal.family,
@@ -216,6 +238,12 @@ pub fn Game.events_seen_by(self, viewer: Name, from: Size = 0) -> List<Event> {
 
   claim if @keeps_secrets() {
     every event in result { not gives_secrets_away(event) }
+  }
+
+  // Everything else is seen just as it happened.
+  claim result.size == @events.size - from and every at, event in @events[from..] {
+    result[at] == event
+      or (event is :whispered(player, _) | :bid_placed(player, _) and @owner(viewer) != player)
   }
 
   player: Name? = if @players.has(viewer) { viewer } else { none }

@@ -1,0 +1,258 @@
+// Says what it means for two games to differ only in what's kept from one person. room_secrecy.stet
+// proves that such games send that person the same text.
+part of game
+
+// The habits and Grandfather's candidates are free to differ, and so are the numbers in other
+// people's whispers and bids.
+pub spec fn look_alike(a: Game, b: Game, viewer: Name) -> Bool {
+  a.turns == b.turns
+    and a.last_fish == b.last_fish
+    and are_at_same_stage(a.phase, b.phase)
+    and announce_the_same(a, b)
+    and players_look_alike(a.players, b.players)
+    and histories_look_alike(a.events, b.events, a.owner(viewer))
+}
+
+// Someone who takes the name of a player who has left doesn't own that player's secrets.
+spec fn Game.owner(self, viewer: Name) -> Name? {
+  if @players.has(viewer) { viewer } else { none }
+}
+
+spec fn players_look_alike(a: Map<Name, Player>, b: Map<Name, Player>) -> Bool {
+  every name: Name { records_look_alike(a.get(name), b.get(name)) }
+}
+
+spec fn histories_look_alike(a: [Event], b: [Event], owner: Name?) -> Bool {
+  a.size == b.size and every at in 0..a.size { events_look_alike(a[at], b[at], owner) }
+}
+
+// This is all that Grandfather's fish is meant to give away: his tale, and once the bidding has
+// closed, his catch, the habits and the bids.
+pub spec fn announce_the_same(a: Game, b: Game) -> Bool {
+  match (a.phase, b.phase) {
+    (:bidding(one), :bidding(other)) => one.tale == other.tale
+    (:unwinding(one, _), :unwinding(other, _)) | (:ended(one), :ended(other)) =>
+      one == other and a.family == b.family and identical(a.players, b.players)
+    else => true
+  }
+}
+
+// The two families would make the same tale of this catch.
+pub spec fn tell_the_same(a: Game, b: Game, caught: Catch, chain: Chain) -> Bool {
+  retold(a.family, chain, caught, a.last_fish) == retold(b.family, chain, caught, b.last_fish)
+}
+
+spec fn are_at_same_stage(a: Phase, b: Phase) -> Bool {
+  match (a, b) {
+    (:telling, :telling) | (:bidding(_), :bidding(_)) => true
+    (:unwinding(_, left), :unwinding(_, other_left)) => left == other_left
+    (:ended(_), :ended(_)) | (:abandoned, :abandoned) => true
+    else => false
+  }
+}
+
+spec fn records_look_alike(a: Player?, b: Player?) -> Bool {
+  match (a, b) {
+    (some(one), some(other)) =>
+      one.shares == other.shares and (one.bid is none) == (other.bid is none)
+    (none, none) => true
+    else => false
+  }
+}
+
+// This doesn't call `Event.seen_by`, or a slip there would change the rule along with the code.
+spec fn events_look_alike(a: Event, b: Event, owner: Name?) -> Bool {
+  match (a, b) {
+    (:whispered(player, one), :whispered(other_player, other)) if owner != player =>
+      player == other_player and one.tale.chain == other.tale.chain
+    (:bid_placed(player, _), :bid_placed(other_player, _)) if owner != player =>
+      player == other_player
+    else => a == b
+  }
+}
+
+// Games that look alike show the viewer the same events.
+pub proof fn show_the_same_events(a: Game, b: Game, viewer: Name, from: Size) {
+  require look_alike(a, b, viewer) and from <= a.event_count()
+  claim if a.events_seen_by(viewer, from) returns one
+      and b.events_seen_by(viewer, from) returns other {
+    one == other
+  }
+}
+
+pub proof fn start_alike(names: [Name], deal: Deal, other: Deal, viewer: Name) {
+  require not names.is_empty() and deal.first_fish == other.first_fish
+  claim if Game(names, deal) returns a and Game(names, other) returns b { look_alike(a, b, viewer) }
+}
+
+// Every way to change a game. Add a case for each new one.
+pub type Change =
+  | tell(name: Name, voice: Voice, caught: Catch, chain: Chain)
+  | bid(name: Name, length: Length)
+  | leave(name: Name)
+  | time_out
+
+pub data Outcome { game: Game, refusal: Refusal? }
+
+pub fn outcome_of(before: Game, change: Change) -> Outcome {
+  var game = copy before
+  match change {
+    :tell(name, voice, caught, chain) => {
+      game.tell(name, voice, caught, chain) catch refusal { return Outcome { game, refusal } }
+    }
+    :bid(name, length) => game.bid(name, length) catch refusal { return Outcome { game, refusal } }
+    :leave(name) => game.leave(name)
+    :time_out => game.time_out()
+  }
+
+  Outcome { game, refusal: none }
+}
+
+// Someone else's whisper or bid may have any number. A tale that the viewer is meant to hear has to
+// come out the same in both games.
+pub spec fn changes_look_alike(a: Game, b: Game, one: Change, other: Change, viewer: Name) -> Bool {
+  owner = a.owner(viewer)
+  match (one, other) {
+    (:tell(name, :whisper, _, chain), :tell(other_name, :whisper, _, other_chain))
+      if owner != name => name == other_name and chain == other_chain
+    (:bid(name, _), :bid(other_name, _)) if owner != name => name == other_name
+    (:tell(_, _, caught, chain), _) => one == other and tell_the_same(a, b, caught, chain)
+    else => one == other
+  }
+}
+
+proof fn wait_for_the_same(a: Map<Name, Player>, b: Map<Name, Player>) {
+  require players_look_alike(a, b)
+  claim a.is_empty() == b.is_empty() and awaits_a_bid(a) == awaits_a_bid(b)
+}
+
+proof fn telling_stays_alike(a: Game, b: Game, one: Change, other: Change, viewer: Name) {
+  require look_alike(a, b, viewer) and changes_look_alike(a, b, one, other, viewer)
+  require one is :tell(_, _, _, _)
+  claim if outcome_of(a, one) returns left and outcome_of(b, other) returns right {
+    outcomes_look_alike(left, right, viewer)
+  }
+
+  if outcome_of(a, one) returns left and outcome_of(b, other) returns right {
+    prove left.refusal == right.refusal
+    (c, d) = (left.game, right.game)
+    prove c.turns == d.turns
+    prove c.last_fish == d.last_fish
+    prove players_look_alike(c.players, d.players)
+    wait_for_the_same(c.players, d.players)
+    prove are_at_same_stage(c.phase, d.phase)
+    prove c.events.size == d.events.size
+    if announce_the_same(c, d) {
+      prove every at in 0..a.events.size {
+        events_look_alike(c.events[at], d.events[at], c.owner(viewer))
+      }
+
+      prove every at in a.events.size..c.events.size {
+        events_look_alike(c.events[at], d.events[at], c.owner(viewer))
+      }
+    }
+  }
+}
+
+proof fn bidding_stays_alike(a: Game, b: Game, one: Change, other: Change, viewer: Name) {
+  require look_alike(a, b, viewer) and changes_look_alike(a, b, one, other, viewer)
+  require one is :bid(_, _)
+  claim if outcome_of(a, one) returns left and outcome_of(b, other) returns right {
+    outcomes_look_alike(left, right, viewer)
+  }
+
+  if outcome_of(a, one) returns left and outcome_of(b, other) returns right {
+    prove left.refusal == right.refusal
+    (c, d) = (left.game, right.game)
+    prove c.turns == d.turns
+    prove c.last_fish == d.last_fish
+    prove players_look_alike(c.players, d.players)
+    wait_for_the_same(c.players, d.players)
+    prove are_at_same_stage(c.phase, d.phase)
+    prove c.events.size == d.events.size
+    if announce_the_same(c, d) {
+      prove every at in 0..a.events.size {
+        events_look_alike(c.events[at], d.events[at], c.owner(viewer))
+      }
+
+      prove every at in a.events.size..c.events.size {
+        events_look_alike(c.events[at], d.events[at], c.owner(viewer))
+      }
+    }
+  }
+}
+
+proof fn leaving_stays_alike(a: Game, b: Game, one: Change, other: Change, viewer: Name) {
+  require look_alike(a, b, viewer) and changes_look_alike(a, b, one, other, viewer)
+  require one is :leave(_)
+  claim if outcome_of(a, one) returns left and outcome_of(b, other) returns right {
+    outcomes_look_alike(left, right, viewer)
+  }
+
+  if outcome_of(a, one) returns left and outcome_of(b, other) returns right {
+    prove left.refusal == right.refusal
+    (c, d) = (left.game, right.game)
+    prove c.turns == d.turns
+    prove c.last_fish == d.last_fish
+    prove players_look_alike(c.players, d.players)
+    wait_for_the_same(c.players, d.players)
+    prove are_at_same_stage(c.phase, d.phase)
+    prove c.events.size == d.events.size
+    if announce_the_same(c, d) {
+      prove every at in 0..a.events.size {
+        events_look_alike(c.events[at], d.events[at], c.owner(viewer))
+      }
+
+      prove every at in a.events.size..c.events.size {
+        events_look_alike(c.events[at], d.events[at], c.owner(viewer))
+      }
+    }
+  }
+}
+
+proof fn timeout_stays_alike(a: Game, b: Game, one: Change, other: Change, viewer: Name) {
+  require look_alike(a, b, viewer) and changes_look_alike(a, b, one, other, viewer)
+  require one is :time_out
+  claim if outcome_of(a, one) returns left and outcome_of(b, other) returns right {
+    outcomes_look_alike(left, right, viewer)
+  }
+
+  if outcome_of(a, one) returns left and outcome_of(b, other) returns right {
+    prove left.refusal == right.refusal
+    (c, d) = (left.game, right.game)
+    prove c.turns == d.turns
+    prove c.last_fish == d.last_fish
+    prove players_look_alike(c.players, d.players)
+    wait_for_the_same(c.players, d.players)
+    prove are_at_same_stage(c.phase, d.phase)
+    prove c.events.size == d.events.size
+    if announce_the_same(c, d) {
+      prove every at in 0..a.events.size {
+        events_look_alike(c.events[at], d.events[at], c.owner(viewer))
+      }
+
+      prove every at in a.events.size..c.events.size {
+        events_look_alike(c.events[at], d.events[at], c.owner(viewer))
+      }
+    }
+  }
+}
+
+pub spec fn outcomes_look_alike(a: Outcome, b: Outcome, viewer: Name) -> Bool {
+  a.refusal == b.refusal
+    and if announce_the_same(a.game, b.game) { look_alike(a.game, b.game, viewer) }
+}
+
+pub proof fn stay_alike(a: Game, b: Game, one: Change, other: Change, viewer: Name) {
+  require look_alike(a, b, viewer) and changes_look_alike(a, b, one, other, viewer)
+  claim if outcome_of(a, one) returns left and outcome_of(b, other) returns right {
+    outcomes_look_alike(left, right, viewer)
+  }
+
+  match one {
+    :tell(_, _, _, _) => telling_stays_alike(a, b, one, other, viewer)
+    :bid(_, _) => bidding_stays_alike(a, b, one, other, viewer)
+    :leave(_) => leaving_stays_alike(a, b, one, other, viewer)
+    :time_out => timeout_stays_alike(a, b, one, other, viewer)
+  }
+}
