@@ -38,7 +38,7 @@ pub spec fn announce_the_same(a: Game, b: Game) -> Bool {
 }
 
 // The two families would make the same tale of this catch.
-pub spec fn tell_the_same(a: Game, b: Game, caught: Catch, chain: Chain) -> Bool {
+spec fn tell_the_same(a: Game, b: Game, caught: Catch, chain: Chain) -> Bool {
   retold(a.family, chain, caught, a.last_fish) == retold(b.family, chain, caught, b.last_fish)
 }
 
@@ -94,7 +94,8 @@ pub type Change =
 
 pub data Outcome { game: Game, refusal: Refusal? }
 
-pub fn outcome_of(before: Game, change: Change) -> Outcome {
+// To a proof, the result is none if the call doesn't return.
+pub fn outcome_of(before: Game, change: Change) -> Outcome? {
   var game = copy before
   match change {
     :tell(name, voice, caught, chain) => {
@@ -109,143 +110,28 @@ pub fn outcome_of(before: Game, change: Change) -> Outcome {
 }
 
 // Someone else's whisper or bid may have any number. A tale that the viewer is meant to hear has to
-// come out the same in both games.
+// come out the same in both games, but one that's asked for out of turn needn't.
 pub spec fn changes_look_alike(a: Game, b: Game, one: Change, other: Change, viewer: Name) -> Bool {
   owner = a.owner(viewer)
   match (one, other) {
     (:tell(name, :whisper, _, chain), :tell(other_name, :whisper, _, other_chain))
       if owner != name => name == other_name and chain == other_chain
     (:bid(name, _), :bid(other_name, _)) if owner != name => name == other_name
-    (:tell(_, _, caught, chain), _) => one == other and tell_the_same(a, b, caught, chain)
+    (:tell(name, _, caught, chain), _) if a.turns.first() == name =>
+      one == other and tell_the_same(a, b, caught, chain)
     else => one == other
   }
 }
 
-proof fn wait_for_the_same(a: Map<Name, Player>, b: Map<Name, Player>) {
-  require players_look_alike(a, b)
-  claim a.is_empty() == b.is_empty() and awaits_a_bid(a) == awaits_a_bid(b)
-}
-
-proof fn telling_stays_alike(a: Game, b: Game, one: Change, other: Change, viewer: Name) {
-  require look_alike(a, b, viewer) and changes_look_alike(a, b, one, other, viewer)
-  require one is :tell(_, _, _, _)
-  claim if outcome_of(a, one) returns left and outcome_of(b, other) returns right {
-    outcomes_look_alike(left, right, viewer)
-  }
-
-  if outcome_of(a, one) returns left and outcome_of(b, other) returns right {
-    prove left.refusal == right.refusal
-    (c, d) = (left.game, right.game)
-    prove c.turns == d.turns
-    prove c.last_fish == d.last_fish
-    prove players_look_alike(c.players, d.players)
-    wait_for_the_same(c.players, d.players)
-    prove are_at_same_stage(c.phase, d.phase)
-    prove c.events.size == d.events.size
-    if announce_the_same(c, d) {
-      prove every at in 0..a.events.size {
-        events_look_alike(c.events[at], d.events[at], c.owner(viewer))
-      }
-
-      prove every at in a.events.size..c.events.size {
-        events_look_alike(c.events[at], d.events[at], c.owner(viewer))
-      }
-    }
-  }
-}
-
-proof fn bidding_stays_alike(a: Game, b: Game, one: Change, other: Change, viewer: Name) {
-  require look_alike(a, b, viewer) and changes_look_alike(a, b, one, other, viewer)
-  require one is :bid(_, _)
-  claim if outcome_of(a, one) returns left and outcome_of(b, other) returns right {
-    outcomes_look_alike(left, right, viewer)
-  }
-
-  if outcome_of(a, one) returns left and outcome_of(b, other) returns right {
-    prove left.refusal == right.refusal
-    (c, d) = (left.game, right.game)
-    prove c.turns == d.turns
-    prove c.last_fish == d.last_fish
-    prove players_look_alike(c.players, d.players)
-    wait_for_the_same(c.players, d.players)
-    prove are_at_same_stage(c.phase, d.phase)
-    prove c.events.size == d.events.size
-    if announce_the_same(c, d) {
-      prove every at in 0..a.events.size {
-        events_look_alike(c.events[at], d.events[at], c.owner(viewer))
-      }
-
-      prove every at in a.events.size..c.events.size {
-        events_look_alike(c.events[at], d.events[at], c.owner(viewer))
-      }
-    }
-  }
-}
-
-proof fn leaving_stays_alike(a: Game, b: Game, one: Change, other: Change, viewer: Name) {
-  require look_alike(a, b, viewer) and changes_look_alike(a, b, one, other, viewer)
-  require one is :leave(_)
-  claim if outcome_of(a, one) returns left and outcome_of(b, other) returns right {
-    outcomes_look_alike(left, right, viewer)
-  }
-
-  if outcome_of(a, one) returns left and outcome_of(b, other) returns right {
-    prove left.refusal == right.refusal
-    (c, d) = (left.game, right.game)
-    prove c.turns == d.turns
-    prove c.last_fish == d.last_fish
-    prove players_look_alike(c.players, d.players)
-    wait_for_the_same(c.players, d.players)
-    prove are_at_same_stage(c.phase, d.phase)
-    prove c.events.size == d.events.size
-    if announce_the_same(c, d) {
-      prove every at in 0..a.events.size {
-        events_look_alike(c.events[at], d.events[at], c.owner(viewer))
-      }
-
-      prove every at in a.events.size..c.events.size {
-        events_look_alike(c.events[at], d.events[at], c.owner(viewer))
-      }
-    }
-  }
-}
-
-proof fn timeout_stays_alike(a: Game, b: Game, one: Change, other: Change, viewer: Name) {
-  require look_alike(a, b, viewer) and changes_look_alike(a, b, one, other, viewer)
-  require one is :time_out
-  claim if outcome_of(a, one) returns left and outcome_of(b, other) returns right {
-    outcomes_look_alike(left, right, viewer)
-  }
-
-  if outcome_of(a, one) returns left and outcome_of(b, other) returns right {
-    prove left.refusal == right.refusal
-    (c, d) = (left.game, right.game)
-    prove c.turns == d.turns
-    prove c.last_fish == d.last_fish
-    prove players_look_alike(c.players, d.players)
-    wait_for_the_same(c.players, d.players)
-    prove are_at_same_stage(c.phase, d.phase)
-    prove c.events.size == d.events.size
-    if announce_the_same(c, d) {
-      prove every at in 0..a.events.size {
-        events_look_alike(c.events[at], d.events[at], c.owner(viewer))
-      }
-
-      prove every at in a.events.size..c.events.size {
-        events_look_alike(c.events[at], d.events[at], c.owner(viewer))
-      }
-    }
-  }
-}
-
-pub spec fn outcomes_look_alike(a: Outcome, b: Outcome, viewer: Name) -> Bool {
+spec fn outcomes_look_alike(a: Outcome, b: Outcome, viewer: Name) -> Bool {
   a.refusal == b.refusal
     and if announce_the_same(a.game, b.game) { look_alike(a.game, b.game, viewer) }
 }
 
+// Changes that differ only in secrets are refused alike, and leave the games looking alike.
 pub proof fn stay_alike(a: Game, b: Game, one: Change, other: Change, viewer: Name) {
   require look_alike(a, b, viewer) and changes_look_alike(a, b, one, other, viewer)
-  claim if outcome_of(a, one) returns left and outcome_of(b, other) returns right {
+  claim if outcome_of(a, one) is some(left) and outcome_of(b, other) is some(right) {
     outcomes_look_alike(left, right, viewer)
   }
 

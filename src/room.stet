@@ -1,7 +1,10 @@
 // One table at the reunion: who sits there, their game, and what each has yet to be sent.
+part room_effects, room_secrecy, proofs/room
+
 import random
 import ./command { Command }
 import ./deal { Deal }
+import ./event { Event }
 import ./game { Game, Refusal }
 import ./name { Name }
 import ./narration
@@ -37,6 +40,15 @@ pub fn Room.new() -> Room {
 pub fn Room.is_empty(self) -> Bool { @guests.is_empty() }
 
 pub fn Room.join(edit self, name: Name) {
+  claim succeeds == old (not @guests.has(name) and @guests.size < max_guests)
+  claim if succeeds {
+    @guests.keys() == (old @guests).keys() + [name]
+  } else {
+    identical(self, old self)
+  }
+
+  claim if succeeds { has_joined(old self, name, self) }
+
   if @guests.has(name) { fail JoinRefusal.name_taken }
   if @guests.size >= max_guests { fail JoinRefusal.table_full }
   @tell_everyone(words.arrival(name))
@@ -47,13 +59,33 @@ pub fn Room.join(edit self, name: Name) {
 
 // Does nothing if the guest has already left.
 pub fn Room.leave(edit self, name: Name) {
+  claim has_left(old self, name, self)
+
   if not @guests.has(name) { return }
-  @guests.retain((guest, _) => guest != name)
-  @tell_everyone(words.departure(name))
+  @unseat(name)
   if @game is not none { @play((edit game) => game.leave(name)) }
 }
 
+fn Room.unseat(edit self, name: Name) {
+  claim @guests.keys() == (old @guests).keys().filter(guest => guest != name)
+    and not @guests.has(name)
+  claim identical(@game, old @game)
+  claim every guest, before in old @guests {
+    guest == name or @guests.get(guest) == after_message(before, words.departure(name))
+  }
+
+  @guests.retain((guest, _) => guest != name)
+  @tell_everyone(words.departure(name))
+}
+
 pub fn Room.run(edit self, name: Name, command: Command) {
+  claim match command {
+    :tell(voice, caught, chain) =>
+      has_moved(old self, name, :tell(name, voice, caught, chain), self)
+    :bid(length) => has_moved(old self, name, :bid(name, length), self)
+    else => true
+  }
+
   match command {
     :join(_, _) => @tell(name, words.already_seated)
     :start => @start(name)
@@ -79,6 +111,7 @@ fn Room.start(edit self, starter: Name) {
 
 fn Room.begin(edit self, players: [Name], deal: Deal) {
   claim @has_clock_set()
+  claim new_game(players, deal) is some(game) and has_followed(old @guests, game, 0, self)
 
   @game = Game(players, deal)
   @follow_events(from: 0)
@@ -98,7 +131,11 @@ pub fn Room.check_clock(edit self) {
   if @is_overdue(Clock.monotonic()) { @time_out() }
 }
 
-fn Room.time_out(edit self) { @play((edit game) => game.time_out()) }
+fn Room.time_out(edit self) {
+  claim has_played(old self, :time_out, self)
+
+  @play((edit game) => game.time_out())
+}
 
 // Makes a guest's move, or tells them why they can't.
 fn Room.make_move(edit self, name: Name, move: fn(edit Game) fails Refusal) {
@@ -116,13 +153,10 @@ fn Room.play<E>(edit self, change: fn(edit Game) fails E) {
 
 // Tells each guest what they may see of the game's new events, and sets the clock by those.
 fn Room.follow_events(edit self, from: Size) {
-  game = @game else panic("a game is under way")
-  for name in @guests.keys() {
-    for event in game.events_seen_by(name, from) {
-      @guests[name].add(narration.narrate(event, name))
-    }
-  }
+  claim old @game is some(game) and has_followed(old @guests, game, from, self)
 
+  game = @game else panic("a game is under way")
+  narrate_to(edit @guests, game, from)
   if game.time_limit_since(from) is some(limit) { @deadline = Clock.monotonic() + limit }
   if game.is_over() {
     @game = none
@@ -131,14 +165,35 @@ fn Room.follow_events(edit self, from: Size) {
   }
 }
 
+fn narrate_to(edit guests: Map<Name, Outbox>, game: Game, from: Size) {
+  claim guests.keys() == (old guests).keys()
+  claim every name, before in old guests { after_news(before, game, from, name) == guests[name] }
+
+  for name, edit outbox in guests {
+    outbox = outbox.with_events(game.events_seen_by(name, from), name)
+  }
+}
+
 pub fn Room.has_output(self, name: Name) -> Bool { not @guests[name].text.is_empty() }
 
 pub fn Room.take_output(edit self, name: Name) -> Outbox { replace(edit @guests[name], Outbox {}) }
 
-pub fn Room.tell(edit self, name: Name, message: Str) { @guests[name].add(message) }
+pub fn Room.tell(edit self, name: Name, message: Str) {
+  claim has_told(old self, name, message, self)
+
+  @guests[name].add(message)
+}
 
 fn Room.tell_everyone(edit self, message: Str) {
-  for name in @guests.keys() { @tell(name, message) }
+  claim @guests.keys() == (old @guests).keys() and identical(@game, old @game)
+  claim every name, before in old @guests { after_message(before, message) == @guests[name] }
+
+  for _, edit outbox in @guests { outbox.add(message) }
+}
+
+fn Outbox.with_events(take self, events: [Event], viewer: Name) -> Outbox {
+  for event in events { @add(narration.narrate(event, viewer)) }
+  self
 }
 
 fn Outbox.add(edit self, message: Str) {

@@ -40,7 +40,8 @@ fn Twins.both<E>(edit self, change: fn(edit Room) fails E) {
 
 fn Twins.has_secrets(self, name: Name) -> Bool { name == "ann" and not @has_ann_left }
 
-// Nobody who is compared hears a tale that would tell the two families apart.
+// Nobody who is compared is meant to hear a tale that would tell the two families apart. But out of
+// turn they may ask for one, since that's refused.
 fn Twins.tell(edit self, name: Name, edit rng: Rng) {
   if rng.below(2) == 0 and @has_secrets(name) {
     chain = rng.sample(Relative.all, rng.between(2, 5))
@@ -53,11 +54,15 @@ fn Twins.tell(edit self, name: Name, edit rng: Rng) {
   loop {  // This ends, since both families make 39 of 17 through Ada and Doug.
     (caught, chain) = (rng.between(1, 60), rng.sample(Relative.all, rng.between(2, 5)))
     tale = sample_deal.family.retell(chain, caught, last_fish)
-    if tale == @twin.family.retell(chain, caught, last_fish) {
+    if not @left.is_turn_of(name) or tale == @twin.family.retell(chain, caught, last_fish) {
       command = Command.tell(if rng.below(2) == 0 { :whisper } else { :share }, caught, chain)
       return @both((edit room) => room.run(name, command))
     }
   }
+}
+
+fn Room.is_turn_of(self, name: Name) -> Bool {
+  @game?.events_seen_by(name).last() is some(:turn_began(player, _, _)) and player == name
 }
 
 fn Room.last_fish(self) -> Int {
