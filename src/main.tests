@@ -1,5 +1,6 @@
 // These tests run the real main on a simulated network and clock, so a wait takes no time and a
 // race can be repeated.
+import clock { FakeRandom }
 import tasks
 import server/scenarios { checkpoint, close, send_sigterm, wait, write_bytes }
 import ./words
@@ -8,6 +9,11 @@ with scenarios
 
 fn with_server(scenario: fn()) {
   scenarios.run(main, settings: ["--listen", "127.0.0.1:8090"], scenario)
+}
+
+// Each server that's run by this draws the same deals.
+fn with_same_deals(scenario: fn()) {
+  with Random = FakeRandom.new() { with_server(scenario) }
 }
 
 // Sends text on the named connection, which stays open, and returns what arrives within a second.
@@ -254,4 +260,36 @@ test "notes have a player's own whispers, and nobody else's" {
     seat("porch", [first])
     expect send(first, "notes\n").ends_with("mentioned\n{overheard}\nIt's {second}'s turn.\n")
   })
+}
+
+// Plays a game in which the first player whispers and bids these numbers, with every slip along the
+// way. Returns what was sent to that player, and to all the other connections: the second player, a
+// watcher, a guest at another table and someone who never sits down.
+fn transcripts(secret_catch: Int, secret_bid: Int) -> (Text, Text) {
+  var own = "", others = ""
+  with_same_deals(() => {
+    seat("dock", ["di"])
+    (first, second) = start_for_two()
+    seat("porch", ["cy"])
+    whisper = "whisper {secret_catch} ada bert cora\n"
+    slips = "whisper {secret_catch} ada\nbid {secret_bid} inches\nnotes\n"
+    for line in List.filled(4, "bid {secret_bid}\n{whisper}{whisper}")
+        + ["bid {secret_bid}\nbid 7\n"] {
+      own.add(send(first, line + slips))
+      for other in [second, "cy", "di", "stranger"] {
+        others.add("{other}: {send(other, "notes\nwho\nbid 0\nshare 9 doug edie\nnotes\n")}")
+      }
+    }
+  })
+
+  (own, others)
+}
+
+test "what other connections are sent doesn't depend on a whisper or a sealed bid" {
+  (own, others) = transcripts(secret_catch: 3, secret_bid: 11)
+  (twin_own, twin_others) = transcripts(secret_catch: 58, secret_bid: 1001)
+  expect others == twin_others
+  expect others.contains("whispers: ? > Ada > Bert > Cora > ?") and others.contains(" has bid.")
+  expect own.contains("You whisper: 3 > ") and own.contains("You bid 11 inches.")
+  expect twin_own.contains("You whisper: 58 > ") and twin_own.contains("You bid 1001 inches.")
 }

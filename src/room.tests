@@ -134,3 +134,18 @@ test "no text depends on another's whisper, even when all else is revealed" (see
     for (left, right) in twins.take_texts() { expect left == right }
   }
 }
+
+// The proofs begin once the deal has been drawn.
+test "starting a game tells nothing of the deal but the first fish" {
+  var room = Room()
+  room.join("ann")
+  var twin = copy room
+  for _ in 0..20 {
+    room.run("ann", :start)
+    game = room.game else panic("a game is under way")
+    :began(_, _, first_fish) = game.events_seen_by("ann")[0] else panic("a game begins so")
+    twin.begin(["ann"], Deal { ..sample_deal, first_fish })
+    expect room.take_output("ann") == twin.take_output("ann")
+    room.game = none
+  }
+}
