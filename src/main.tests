@@ -94,6 +94,35 @@ test "a slip of the keyboard doesn't cost a seat" {
   })
 }
 
+test "a line that's refused says why, and costs nothing" {
+  (line, reply) = each(
+    ("share 61 ada bert", "! Begin with a catch of 1 to 60 inches, as in: share 17 ada bert"),
+    ("share 17 ada zed", "! The relatives are Ada, Bert, Cora, Doug, Edie."),
+    ("share 17 ada ada", "! Name 2 or more relatives, each just once, as in: share 17 ada bert"),
+    ("bid lots", "! Bid a whole number of inches, as in: bid 17"),
+    ("bid 17", "! Grandfather's fish hasn't arrived yet."),
+  )
+  with_server(() => {
+    (first, second) = start_for_two()
+    expect send(first, "{line}\n") == "{reply}\n"
+    expect receive(second) == ""
+    expect send(first, "share 17 ada bert\n").starts_with("{first} shares: ")
+  })
+}
+
+test "a newcomer may make a slip or quit, but is cut off for a long line or five silent minutes" {
+  with_server(() => {
+    for newcomer in ["ann", "bob", "cy"] { _ = receive(newcomer) }
+    expect send("ann", "join porch\n").starts_with("! Type: join TABLE NAME")
+    expect write_bytes("ann", "quit\n", 1s).is_closed()
+    expect send("bob", "{"x".repeat(257)}\nhelp\n") == "! That line is too long.\n"
+    wait(290s)
+    expect receive("cy") == ""
+    wait(15s)
+    expect receive("cy") == "You dozed off. Goodbye.\n"
+  })
+}
+
 test "a guest who is silent for an hour loses their seat" {
   with_server(() => {
     seat("porch", ["ann"])
@@ -185,6 +214,37 @@ test "a turn lasts two minutes, whatever else is typed or whoever comes and goes
     expect not receive(second).contains("ran out of time")
     wait(5s)
     expect receive(second).starts_with("{first} ran out of time, and loses the turn.\n>> Your turn")
+  })
+}
+
+test "a player who leaves costs the others no time, and gains them none" {
+  with_server(() => {
+    players = ["ann", "bob", "cy"]
+    seat("porch", players)
+    order = send("ann", "start\n").cut_text("Players: ").1?.cut('.').0.split_text(", ")
+    [first, second, third] = order else panic("the opening lists the players")
+    wait(100s)
+    close(second)
+    wait(15s)
+    expect not receive(third).contains("ran out of time")
+    wait(5s)
+    expect receive(third)
+      .starts_with("{first} ran out of time, and loses the turn.\n>> Your turn (3 left")
+  })
+}
+
+test "a game in which everyone goes quiet still ends, with the shares that they made" {
+  with_server(() => {
+    (first, second) = start_for_two()
+    _ = send(first, "share 17 ada bert\n")
+
+    // That's seven turns and the bidding. One wait as long would skip some of the server's ticks.
+    for _ in 0..17 { wait(1m) }
+    expect not receive(second).contains("=== Scores ===")
+    wait(15s)
+    expect receive(second).contains(
+      "   2  {first}: no bid; shared 1 (+2)\n   0  {second}: no bid; shared 0 (+0)\n{first} wins!"
+    )
   })
 }
 

@@ -155,6 +155,11 @@ fn Room.play<E>(edit self, change: fn(edit Game) fails E) {
 fn Room.follow_events(edit self, from: Size) {
   claim old @game is some(game) and has_followed(old @guests, game, from, self)
 
+  // The deadline only moves when the game moves on.
+  claim @deadline == old @deadline
+    or @game is none
+    or (@game is some(game) and game.restarted_clock(from))
+
   game = @game else panic("a game is under way")
   narrate_to(edit @guests, game, from)
   if game.time_limit_since(from) is some(limit) { @deadline = Clock.monotonic() + limit }
