@@ -83,7 +83,11 @@ pub fn Room.run(edit self, name: Name, command: Command) {
     :tell(voice, caught, chain) =>
       has_moved(old self, name, :tell(name, voice, caught, chain), self)
     :bid(length) => has_moved(old self, name, :bid(name, length), self)
-    else => true
+    :join(_, _) => has_told(old self, name, words.already_seated, self)
+    :start => old @game is none or has_told(old self, name, words.game_under_way, self)
+    :help => has_told(old self, name, words.help(), self)
+    :who => has_told(old self, name, words.guest_list((old @guests).keys()), self)
+    :notes | :quit => true
   }
 
   match command {

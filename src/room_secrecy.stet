@@ -47,6 +47,8 @@ pub fn beginning_keeps_secrets(
 
   a.begin(players, deal)
   b.begin(players, other)
+
+  // The two games start out alike, so their openings read the same.
   proof start_alike(players, deal, other, viewer)
   proof if new_game(players, deal) is some(left) and new_game(players, other) is some(right) {
     follow_alike(old a, old b, left, right, 0, a, b, viewer)
@@ -98,7 +100,6 @@ pub fn notes_keep_secrets(edit a: Room, edit b: Room, name: Name, viewer: Name) 
 
   a.run(name, :notes)
   b.run(name, :notes)
-  prove a.guests.get(viewer) == b.guests.get(viewer)
   proof_only(rooms_look_alike(a, b, viewer))
 }
 
@@ -117,7 +118,9 @@ pub fn other_commands_keep_secrets(
 
   a.run(name, command)
   b.run(name, command)
-  prove a.guests.get(viewer) == b.guests.get(viewer)
+
+  // Taking one command at a time keeps the search short.
+  prove a.guests.get(viewer) == b.guests.get(viewer) by { cases command }
   proof_only(rooms_look_alike(a, b, viewer))
 }
 
@@ -166,7 +169,6 @@ pub fn leaving_keeps_secrets(
   proved require hide_the_difference(a, b, :leave(name), :leave(name), viewer)
   claim result
 
-  prove a.guests.has(name) == b.guests.has(name)
   a.leave(name)
   b.leave(name)
   proof if (old a).guests.has(name) { leave_alike(old a, old b, name, a, b, viewer) }

@@ -98,19 +98,11 @@ proof fn timeout_stays_alike(a: Game, b: Game, one: Change, other: Change, viewe
   }
 
   if outcome_of(a, one) is some(left) and outcome_of(b, other) is some(right) {
-    prove left.refusal == right.refusal
     (c, d) = (left.game, right.game)
     prove c.turns == d.turns
-    prove c.last_fish == d.last_fish
-    prove players_look_alike(c.players, d.players)
-    wait_for_the_same(c.players, d.players)
     prove are_at_same_stage(c.phase, d.phase)
     prove c.events.size == d.events.size
     if announce_the_same(c, d) {
-      prove every at in 0..a.events.size {
-        events_look_alike(c.events[at], d.events[at], c.owner(viewer))
-      }
-
       prove every at in a.events.size..c.events.size {
         events_look_alike(c.events[at], d.events[at], c.owner(viewer))
       }

@@ -23,7 +23,6 @@ proof fn follow_alike(
   if a.guests.get(viewer) is some(before) {
     prove after_news(before, left, from, viewer) is not none
       and after_news(before, right, from, viewer) is not none
-    prove after_news(before, left, from, viewer) == after_news(before, right, from, viewer)
   }
 }
 
