@@ -52,7 +52,15 @@ pub type Game {
   claim if story_of(@phase) is some(story) { produces(@family, story.caught, story.tale) }
   claim @phase is :abandoned or every event in @events { is_about(story_of(@phase), event) }
   claim @phase is :telling or @turns.is_empty() or @phase is :abandoned
-  // His choice depends on nothing but the deal and the last fish, so it can't give a whisper away.
+  // Nobody loses the chance to bid: the tale is announced, the turns never lead straight to the
+  // unwinding, and a game is only called off when it has no players.
+  claim if story_of(@phase) is some(story) { @events.has(:tale_arrived(story.tale)) }
+  claim every method {
+    if old @phase is :telling { @phase is :telling | :bidding(_) | :abandoned }
+  }
+  claim if @phase is :abandoned { @players.is_empty() }
+  // Grandfather's choice depends on nothing but the deal and the last fish, so it can't give a
+  // whisper away.
   claim every method { @candidates == old @candidates }
   claim if story_of(@phase) is some(story) {
     if grandfather.choose_story(@family, @candidates, @last_fish) returns chosen { story == chosen }
@@ -365,7 +373,6 @@ pub fn Game.leave(edit self, name: Name) {
 
   // The others keep their bids and shares, and the game goes on for as long as they need it to.
   claim leaves_others_alone(old @players, @players, name) and @last_fish == old @last_fish
-  claim if @phase is :abandoned { @players.is_empty() or old @phase is :abandoned }
   claim if old @phase is :bidding(_) and awaits_a_bid(@players) { @phase == old @phase }
 
   if @is_over() or not @players.has(name) { return }
