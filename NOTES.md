@@ -7,6 +7,8 @@
 - **Does "rounding up to the next ten" move 20 to 30?** Here it stays 20.
 - **Does a bid count if it's longer than any fish that can be caught?** Here it does, if it would
   produce the tale, since the spec says "any starting length".
+- **May Grandfather's choice of fish be a clue to the habits?** Here it's a slight one. He passes over
+  fish that would make a poor puzzle, so the chain that he announces depends on the habits.
 
 ## Rules that must always hold
 1. A relative keeps the same habit all game.
@@ -14,9 +16,12 @@
 3. A telling never makes a fish smaller.
 4. Any starting length that would produce Grandfather's tale is a right bid, and no other is.
 5. Nobody else learns what I whispered or heard back. Nobody learns my bid, a habit or Grandfather's
-   real catch from the server until the bidding has closed.
+   real catch from the server until the bidding has closed, except by reasoning from the tales.
 6. Nobody takes my turn, and nobody bids twice.
-7. A player who leaves or goes quiet can't hold up the game.
+7. A player who leaves or goes quiet can't hold up the game, or cost another a turn, a bid or a share.
+8. Every tale goes by the last fish that the whole table had heard of by then.
+9. The unwinding runs from the announced tale back to Grandfather's real catch.
+10. The scoreboard has every player who stayed, with their own bid and shares.
 
 ## Other rules that a player would notice
 - The order of play is drawn afresh for each game. Anyone at the table can start one.
