@@ -16,7 +16,7 @@
 3. A telling never makes a fish smaller.
 4. Any starting length that would produce Grandfather's tale is a right bid, and no other is.
 5. Nobody else learns what I whispered or heard back. Nobody learns my bid, a habit or Grandfather's
-   real catch from the server until the bidding has closed, except by reasoning from the tales.
+   real catch from the server until the bidding has closed.
 6. Nobody takes my turn, and nobody bids twice.
 7. A player who leaves or goes quiet can't hold up the game, or cost another a turn, a bid or a share.
 8. Every tale goes by the last fish that the whole table had heard of by then.
