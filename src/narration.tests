@@ -40,3 +40,12 @@ test "the scoreboard shows each player's own bid and shares" {
     di wins!
     """
 }
+
+test "the ending counts a right bid that's longer than any catch" {
+  // Edie adds the last digit, so she makes 62 of both 56 and 61.
+  story = sample_family.tell(56, [:edie, :doug], 20)
+  players = Map<Name, Player>.of_pairs([("ann", Player { bid: 61 })])
+  text = narrate(:ended(Ending(sample_family, story, players)), "ann")
+  expect text.contains("ann: bid 61, right (+10)")
+  expect text.lines()[1] == "These grow into the same tale, and count too: 61."
+}
