@@ -1,4 +1,5 @@
-import ./family { Telling }
+import random
+import ./family { Family, Telling }
 import ./fixtures { sample_family }
 import ./score { Player }
 
@@ -48,4 +49,27 @@ test "the ending counts a right bid that's longer than any catch" {
   text = narrate(:ended(Ending(sample_family, story, players)), "ann")
   expect text.contains("ann: bid 61, right (+10)")
   expect text.lines()[1] == "These grow into the same tale, and count too: 61."
+}
+
+fn numbers_in(text: Str) -> List<Int> {
+  text.words().filter_map(word => word.trim_chars(ascii_set(",.")).to_int())
+}
+
+test "the ending names each catch and each bid that grows into the tale, and no other" {
+  caught = each(1..61)
+  var rng = random.stream(caught, each(0..10))
+  family = Family.deal(edit rng)
+  story = family.tell(caught, rng.sample(Relative.all, 3), rng.between(1, 100))
+  bids = List.filled_by(6, _ => max(story.caught + rng.between(-5, 15), 1))
+  var players = Map<Name, Player>()
+  for seat, bid in bids { players[Name("p{seat}")] = Player { bid: Length(bid) } }
+
+  var right = List<Int>()
+  for length in 1..=75 {
+    grows = family.retell(story.tale.chain, length, story.tale.last_fish) == story.tale.length
+    if grows and (length <= 60 or bids.has(length)) { right.push(length) }
+  }
+
+  text = narrate(:ended(Ending(family, story, players)), "ann").cut_text("===").0
+  expect numbers_in(text) == [story.caught] + right.filter(length => length != story.caught)
 }
