@@ -33,6 +33,7 @@
 - Someone who joins during a game watches it, and plays in the next. Watchers count toward the six seats.
 - Grandfather's catch is 1 to 60 inches. Of 40 fish drawn at the deal, he sends the first for which at
   most 10 of those lengths are right, or else the one with the fewest.
+- The ending lists every catch of 1 to 60 inches that would have been right, and any longer bid that was.
 - Tied players share the win, but nobody wins with 0 points. Points don't carry over to the next game.
 - Capitals are read as small letters. A name is 1 to 16 of a-z, 0-9, - and _. The start of a relative's
   name will do.

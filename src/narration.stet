@@ -92,11 +92,11 @@ fn telling_line(telling: Telling) -> Text {
 }
 
 fn closing(ending: Ending) -> Text {
-  others = ending.right_catches.filter(caught => caught != ending.story.caught)
+  others = right_answers(ending).filter(length => length != ending.story.caught)
   also = if others.is_empty() {
     "No other catch grows into that tale."
   } else {
-    "These grow into the same tale, and count too: {others.map(caught => "{caught}").join(", ")}."
+    "These grow into the same tale, and count too: {others.map(length => "{length}").join(", ")}."
   }
 
   habits = Relative.all.map(
@@ -113,6 +113,16 @@ fn closing(ending: Ending) -> Text {
     {ending.scores.map(score_line).join("\n")}
     {winners_line(ending.winners())}
     """
+}
+
+// Lists the right catches, and any right bid that's longer than a catch can be, shortest first.
+fn right_answers(ending: Ending) -> List<Length> {
+  var lengths = ending.right_catches.map(caught => Length(caught))
+  for score in ending.scores {
+    if score.verdict is :right and score.player.bid is some(bid) { lengths.push_unique(bid) }
+  }
+
+  lengths.sorted()
 }
 
 fn score_line(score: Score) -> Text {

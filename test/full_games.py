@@ -83,7 +83,8 @@ def check(name, heard, tellings, bid):
         for i in (2, 1, 0)
     ], heard
 
-    right = [n for n in range(1, 61) if retell(n, chain, last_fish) == tale]
+    bids = map(int, re.findall(r" (\d+)[,.]", re.search(r"The bids:.*", heard)[0]))
+    right = [n for n in sorted({*range(1, 61), *bids}) if retell(n, chain, last_fish) == tale]
     listed = re.findall(r"\d+", re.search(r"really caught .*\n.*", heard)[0])
     assert sorted(map(int, listed)) == right, heard
 
