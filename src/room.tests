@@ -18,6 +18,22 @@ test "a guest who reads nothing is cut off, and the others aren't" {
   expect outbox.text.size < max_outbox_size + 100
 }
 
+test "a stranger who keeps coming and going can't put a slow reader out of their game" {
+  var room = Room()
+  room.join("ann")
+  room.run("ann", :start)
+  for _ in 0..2000 {
+    room.join("cy")
+    room.leave("cy")
+  }
+
+  // That's four turns, the bidding, three tellings and the scores.
+  for _ in 0..9 { room.time_out() }
+  outbox = room.take_output("ann")
+  expect not outbox.is_last
+  expect outbox.text.count(">> Your turn") == 4 and outbox.text.contains("=== Scores ===")
+}
+
 // Two tables at which the same things happen, apart from Ann's secrets and perhaps the deal. Zed
 // only watches. If Ann leaves, someone else sits down under her name.
 type Twins { left: Room, right: Room, twin: Deal, bids_differ: Bool, has_ann_left: Bool = false }
