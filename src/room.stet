@@ -48,6 +48,7 @@ pub fn Room.join(edit self, name: Name) {
   }
 
   claim if succeeds { has_joined(old self, name, self) }
+  claim every guest, before in old @guests { leaves_room_for_game(before, @guests[guest]) }
 
   if @guests.has(name) { fail JoinRefusal.name_taken }
   if @guests.size >= max_guests { fail JoinRefusal.table_full }
@@ -72,6 +73,10 @@ fn Room.unseat(edit self, name: Name) {
   claim identical(@game, old @game)
   claim every guest, before in old @guests {
     guest == name or @guests.get(guest) == after_message(before, words.departure(name))
+  }
+
+  claim every guest, before in old @guests {
+    guest == name or leaves_room_for_game(before, @guests[guest])
   }
 
   @guests.retain((guest, _) => guest != name)

@@ -46,6 +46,13 @@ spec fn has_moved(before: Room, name: Name, change: Change, after: Room) -> Bool
   }
 }
 
+// Anyone can come and go as often as they like, so that mustn't cut a guest off, or take the last
+// 32 KB of their outbox. That's enough for the text of several games.
+spec fn leaves_room_for_game(before: Outbox, after: Outbox) -> Bool {
+  after.is_last == before.is_last
+    and after.text.size <= max(before.text.size, max_outbox_size - (32 << 10))
+}
+
 spec fn has_joined(before: Room, name: Name, after: Room) -> Bool {
   identical(after.game, before.game)
     and after_message(Outbox {}, words.welcome(name, after.guests.keys())) is some(welcomed)
