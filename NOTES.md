@@ -40,4 +40,5 @@
 - A line that's refused gets a reply that begins with `!`, and costs nothing. But a line of more than 256
   bytes closes the connection if the player hasn't sat down yet.
 - A connection is closed after 5 silent minutes without a seat or partway through a line, after a silent
-  hour with a seat, or when it falls 64 KB behind in reading.
+  hour with a seat, or when it falls 64 KB behind in reading or reads nothing of a backlog for a minute.
+- A guest who is 32 KB behind isn't told who comes and goes, or reminded to type `start`.

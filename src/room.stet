@@ -12,6 +12,7 @@ import ./words
 
 pub const max_guests = 6
 const max_outbox_size = 64 << 10  // A client that falls further behind than this is disconnected.
+const max_size_for_notices = max_outbox_size / 2
 
 // Text that's waiting to be sent. If `is_last` is set, the connection ends after it.
 pub data Outbox { text: Text = "", is_last: Bool = false }
@@ -52,7 +53,7 @@ pub fn Room.join(edit self, name: Name) {
 
   if @guests.has(name) { fail JoinRefusal.name_taken }
   if @guests.size >= max_guests { fail JoinRefusal.table_full }
-  @tell_everyone(words.arrival(name))
+  @post_notice(words.arrival(name))
   @guests[name] = Outbox {}
   @tell(name, words.welcome(name, @guests.keys()))
   @tell(name, if @game is none { words.how_to_start } else { words.watching })
@@ -72,7 +73,7 @@ fn Room.unseat(edit self, name: Name) {
     and not @guests.has(name)
   claim identical(@game, old @game)
   claim every guest, before in old @guests {
-    guest == name or @guests.get(guest) == after_message(before, words.departure(name))
+    guest == name or @guests.get(guest) == after_notice(before, words.departure(name))
   }
 
   claim every guest, before in old @guests {
@@ -80,7 +81,7 @@ fn Room.unseat(edit self, name: Name) {
   }
 
   @guests.retain((guest, _) => guest != name)
-  @tell_everyone(words.departure(name))
+  @post_notice(words.departure(name))
 }
 
 pub fn Room.run(edit self, name: Name, command: Command) {
@@ -175,7 +176,7 @@ fn Room.follow_events(edit self, from: Size) {
   if game.is_over() {
     @game = none
     @deadline = none
-    @tell_everyone(words.how_to_start)
+    @post_notice(words.how_to_start)
   }
 }
 
@@ -198,16 +199,23 @@ pub fn Room.tell(edit self, name: Name, message: Str) {
   @guests[name].add(message)
 }
 
-fn Room.tell_everyone(edit self, message: Str) {
+// Tells everyone something that they can play without.
+fn Room.post_notice(edit self, notice: Str) {
   claim @guests.keys() == (old @guests).keys() and identical(@game, old @game)
-  claim every name, before in old @guests { after_message(before, message) == @guests[name] }
+  claim every name, before in old @guests { after_notice(before, notice) == @guests[name] }
+  claim every name, before in old @guests { leaves_room_for_game(before, @guests[name]) }
 
-  for _, edit outbox in @guests { outbox.add(message) }
+  for _, edit outbox in @guests { outbox.add_notice(notice) }
 }
 
 fn Outbox.with_events(take self, events: [Event], viewer: Name) -> Outbox {
   for event in events { @add(narration.narrate(event, viewer)) }
   self
+}
+
+// A guest who is far behind misses the notice, or a flood of them could cost that guest their seat.
+fn Outbox.add_notice(edit self, notice: Str) {
+  if @text.size + notice.size < max_size_for_notices { @add(notice) }
 }
 
 fn Outbox.add(edit self, message: Str) {

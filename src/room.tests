@@ -6,9 +6,9 @@ test "a guest who reads nothing is cut off, and the others aren't" {
   var room = Room()
   room.join("ann")
   room.join("bob")
-  for _ in 0..2000 {
-    room.join("cy")
-    room.leave("cy")
+  for _ in 0..30 {
+    room.run("bob", :start)
+    while room.game is not none { room.time_out() }
     expect not room.take_output("bob").is_last
   }
 

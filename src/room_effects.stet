@@ -61,7 +61,7 @@ spec fn has_joined(before: Room, name: Name, after: Room) -> Bool {
       if after.game is none { words.how_to_start } else { words.watching },
     )
     and every guest, outbox in before.guests {
-      after.guests.get(guest) == after_message(outbox, words.arrival(name))
+      after.guests.get(guest) == after_notice(outbox, words.arrival(name))
     }
 }
 
@@ -74,13 +74,19 @@ spec fn has_left(before: Room, name: Name, after: Room) -> Bool {
 // What a guest's outbox holds once they've been told of the game's new events.
 spec fn after_following(before: Outbox, game: Game, from: Size, viewer: Name) -> Outbox? {
   told = try after_news(before, game, from, viewer)
-  if game.is_over() { after_message(told, words.how_to_start) } else { told }
+  if game.is_over() { after_notice(told, words.how_to_start) } else { told }
 }
 
-// Proofs only need these two to be the same for the same arguments, so they needn't read the words.
+// Proofs only need these three to be the same for the same arguments, so they needn't read the
+// words.
 spec fn after_message(before: Outbox, message: Str) -> Outbox? {
   opaque
   with_message(before, message)
+}
+
+spec fn after_notice(before: Outbox, notice: Str) -> Outbox? {
+  opaque
+  with_notice(before, notice)
 }
 
 spec fn after_news(before: Outbox, game: Game, from: Size, viewer: Name) -> Outbox? {
@@ -93,6 +99,12 @@ spec fn after_news(before: Outbox, game: Game, from: Size, viewer: Name) -> Outb
 fn with_message(before: Outbox, message: Str) -> Outbox? {
   var outbox = copy before
   outbox.add(message)
+  outbox
+}
+
+fn with_notice(before: Outbox, notice: Str) -> Outbox? {
+  var outbox = copy before
+  outbox.add_notice(notice)
   outbox
 }
 
