@@ -144,7 +144,7 @@ spec fn Game.waits_rightly(self) -> Bool {
 
 // The game ends after at most this many timeouts. After the turns, there's one for the bidding, one
 // for each of up to five tellings, and one before the scores.
-spec fn Game.timeouts_left(self) -> Int {
+pub spec fn Game.timeouts_left(self) -> Int {
   claim result >= 0 and (result == 0) == @is_over()
 
   match @phase {

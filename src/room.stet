@@ -29,6 +29,13 @@ pub type Room {
   claim every method except [follow_events] {
     if old @has_clock_set() { @has_clock_set() }
   }
+  // Nobody can stall a game: the deadline only moves as the game nears its end.
+  // The helpers that are let off are checked where they're called.
+  claim every method except [begin, make_move, play, follow_events] {
+    if old @game is some(before) and @game is some(after) {
+      @deadline == old @deadline or after.timeouts_left() < before.timeouts_left()
+    }
+  }
 
 spec fn Room.has_clock_set(self) -> Bool { (@game is none) == (@deadline is none) }
 
@@ -93,7 +100,7 @@ pub fn Room.run(edit self, name: Name, command: Command) {
     :start => old @game is none or has_told(old self, name, words.game_under_way, self)
     :help => has_told(old self, name, words.help(), self)
     :who => has_told(old self, name, words.guest_list((old @guests).keys()), self)
-    :notes | :quit => true
+    :notes | :quit => identical(@game, old @game)
   }
 
   match command {
@@ -138,6 +145,11 @@ pub fn Room.is_overdue(self, now: MonotonicTime) -> Bool {
 
 // Moves the game on if its time has run out.
 pub fn Room.check_clock(edit self) {
+  // Nobody loses a turn or a bid before the deadline.
+  claim identical(self, old self)
+    or (old @deadline is some(deadline) and any Clock.monotonic returned now { now >= deadline })
+  claim identical(self, old self) or has_played(old self, :time_out, self)
+
   if @is_overdue(Clock.monotonic()) { @time_out() }
 }
 
@@ -169,6 +181,11 @@ fn Room.follow_events(edit self, from: Size) {
   claim @deadline == old @deadline
     or @game is none
     or (@game is some(game) and game.restarted_clock(from))
+
+  // Each turn, the bidding and each pause get their whole time, counted from now.
+  claim if @game is some(game) and game.time_limit_since(from) is some(limit) {
+    last Clock.monotonic returned now and @deadline == now + limit
+  }
 
   game = @game else panic("a game is under way")
   narrate_to(edit @guests, game, from)
