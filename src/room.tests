@@ -1,5 +1,5 @@
 import random { Rng }
-import ./family { Relative }
+import ./family { Family, Relative }
 import ./fixtures { sample_deal, twin_deal }
 
 test "a guest who reads nothing is cut off, and the others aren't" {
@@ -164,4 +164,23 @@ test "starting a game tells nothing of the deal but the first fish" {
     expect room.take_output("ann") == twin.take_output("ann")
     room.game = none
   }
+}
+
+test "each start draws its own habits and order of play, and leaves nobody out" {
+  names: List<Name> = ["a", "b", "c", "d", "e", "f"]
+  var room = Room(), families = Set<Family>(), places = Set<(Name, Int)>()
+  for name in names { room.join(name) }
+  for _ in 0..300 {
+    room.run("a", :start)
+    var game = room.game.take() else panic("a game is under way")
+    while not game.is_over() { game.time_out() }
+    [:began(order, _, _), .., :ended(ending)] =
+      game.events_seen_by("a") else panic("it ran its course")
+    expect order.sorted() == names
+    for place, name in order { places.add((name, place)) }
+    families.add(ending.family)
+  }
+
+  expect places.size == 6 * 6
+  expect families.size >= 280  // There are 30,240, so about one or two come up twice.
 }
