@@ -7,8 +7,18 @@
 - **Does "rounding up to the next ten" move 20 to 30?** Here it stays 20.
 - **Does a bid count if it's longer than any fish that can be caught?** Here it does, if it would
   produce the tale, since the spec says "any starting length".
-- **May Grandfather's choice of fish be a clue to the habits?** Here it's a slight one. He passes over
-  fish that would make a poor puzzle, so the chain that he announces depends on the habits.
+- **May Grandfather's choice of fish be a clue to the habits?** Here it is one, since he passes over fish
+  that would make a poor puzzle. A relative who rounds to whole feet is in his chain in 30 to 40% of
+  games, where chance would give 60%. One who tops the last fish is practically never in it once that's
+  150 inches, which players can bring about by sharing. If he chose blindly there'd be no clue, but a
+  third to a half of games would have more than 10 right catches, and some would have all 60.
+- **Should the silent hour run on during a game?** Here it does. So someone who has waited 59 minutes
+  without typing is disconnected a minute into a game that a friend starts, even on their own turn. It
+  could start afresh with each game.
+- **Should a table be able to keep strangers out?** Here it can't. One who knows its name can take free
+  seats, start a game, or come and go so fast that the notices bury the prompts and make them late for a
+  slow reader. A player can also take a second seat, for more whispers. Tables could have a password,
+  or joining a limit on its pace.
 
 ## Rules that must always hold
 1. A relative keeps the same habit all game.
