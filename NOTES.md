@@ -1,24 +1,9 @@
 # Notes
 
 ## Open questions about the spec
-- **Which fish is "the last fish mentioned"?** Here it's the last tale that the whole table heard: the
-  result of the latest shared catch, or at first a fish that the server mentions. A whisper doesn't
-  count, since topping it would give it away.
-- **Does "rounding up to the next ten" move 20 to 30?** Here it stays 20.
-- **Does a bid count if it's longer than any fish that can be caught?** Here it does, if it would
-  produce the tale, since the spec says "any starting length".
-- **May Grandfather's choice of fish be a clue to the habits?** Here it is one, since he passes over fish
-  that would make a poor puzzle. A relative who rounds to whole feet is in his chain in 30 to 40% of
-  games, where chance would give 60%. One who tops the last fish is practically never in it once that's
-  150 inches, which players can bring about by sharing. If he chose blindly there'd be no clue, but a
-  third to a half of games would have more than 10 right catches, and some would have all 60.
 - **Should the silent hour run on during a game?** Here it does. So someone who has waited 59 minutes
   without typing is disconnected a minute into a game that a friend starts, even on their own turn. It
   could start afresh with each game.
-- **Should a table be able to keep strangers out?** Here it can't. One who knows its name can take free
-  seats, start a game, or come and go so fast that the notices bury the prompts and make them late for a
-  slow reader. A player can also take a second seat, for more whispers. Tables could have a password,
-  or joining a limit on its pace.
 
 ## Rules that must always hold
 1. A relative keeps the same habit all game.
@@ -34,6 +19,7 @@
 10. The scoreboard has every player who stayed, with their own bid and shares.
 
 ## Other rules that a player would notice
+- Tables have no password, and nothing stops one person from taking two seats.
 - The order of play is drawn afresh for each game. Anyone at the table can start one.
 - Others see which relatives a whisper went through, but neither number.
 - A turn lasts 2 minutes and is then lost. The bidding lasts 3 minutes, or until everyone has bid. The
@@ -41,8 +27,13 @@
 - Whoever quits or is disconnected is out of that game, with their turns, bid and points. If they come
   back, they watch. A game with no players left is called off.
 - Someone who joins during a game watches it, and plays in the next. Watchers count toward the six seats.
+- The last fish is the latest shared tale, or at first the one that the server mentions. A whisper
+  doesn't count, since topping it would give it away.
+- Rounding up to a multiple of 10 leaves 20 at 20.
 - Grandfather's catch is 1 to 60 inches. Of 40 fish drawn at the deal, he sends the first for which at
-  most 10 of those lengths are right, or else the one with the fewest.
+  most 10 of those lengths are right, or else the one with the fewest. That's a clue to the habits, so
+  `help` tells every player of it.
+- A bid above 60 is right if it would produce the tale.
 - The ending lists every catch of 1 to 60 inches that would have been right, and any longer bid that was.
 - Tied players share the win, but nobody wins with 0 points. Points don't carry over to the next game.
 - Capitals are read as small letters. A name is 1 to 16 of a-z, 0-9, - and _. The start of a relative's
