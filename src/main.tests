@@ -306,6 +306,15 @@ test "help works before and after sitting down" {
   })
 }
 
+test "help ends by saying which tales Grandfather avoids, with or without a seat" {
+  last_line = "\nGrandfather avoids tales that too many catches would grow into.\n"
+  with_server(() => {
+    expect send("ann", "help\n").ends_with(last_line)
+    seat("porch", ["ann"])
+    expect send("ann", "help\n").ends_with(last_line)
+  })
+}
+
 test "notes have a player's own whispers, and nobody else's" {
   with_server(() => {
     (first, second) = start_for_two()

@@ -39,6 +39,7 @@ pub fn help() -> Text {
       notes                 the possible habits, and every clue that you've heard
       who, help, quit
     The "last fish mentioned" is the result of the latest share.
+    Grandfather avoids tales that too many catches would grow into.
     """
 }
 
