@@ -2,7 +2,7 @@
 // race can be repeated.
 import clock { FakeRandom }
 import tasks
-import server/scenarios { checkpoint, close, send_sigterm, wait, write_bytes }
+import server/scenarios { checkpoint, close, send_sigterm, wait, write_bytes, write_bytes_until }
 import ./words
 
 with scenarios
@@ -129,6 +129,61 @@ test "a guest who is silent for an hour loses their seat" {
     wait(59m)
     expect receive("ann") == ""
     wait(2m)
+    expect receive("ann") == "You dozed off. Goodbye.\n"
+  })
+}
+
+// Ann sits silent for 59 minutes, and then Bob joins her and starts a game. Returns its opening.
+fn start_after_a_long_wait() -> Text {
+  seat("porch", ["ann"])
+  wait(59m)
+  seat("porch", ["bob"])
+  send("bob", "start\n")
+}
+
+test "a guest whose hour runs out during a game can play it, and stays afterward" {
+  with_server(() => {
+    opening = start_after_a_long_wait()
+    order = if opening.contains(">> Your turn") { ["bob", "ann"] } else { ["ann", "bob"] }
+    wait(90s)
+    expect send("bob", "who\n") == "At the table: ann, bob.\n"
+    for _ in 0..4 {
+      for player in order { _ = send(player, "share 17 ada bert\n") }
+    }
+
+    for player in order { _ = send(player, "bid 5000\n") }
+    wait(5m)
+    expect receive("ann").contains("   8  ann: bid 5000, wrong (+0); shared 4 (+8)\n")
+    expect send("ann", "who\n") == "At the table: ann, bob.\n"
+  })
+}
+
+test "a guest who sleeps through a game hears its ending, and isn't dealt into the next" {
+  with_server(() => {
+    _ = start_after_a_long_wait()
+    for _ in 0..19 { wait(1m) }
+    _ = write_bytes_until("bob", "", 1m, reply => reply.bytes().contains(words.how_to_start))
+    expect send("bob", "start\n").contains("Players: bob. Each")
+
+    reply = write_bytes("ann", "", 1s)
+    heard = reply.bytes().utf8_lossy()
+    expect heard.count("ann ran out of time, and loses the turn.\n") == 4
+    expect heard.contains("   0  ann: no bid; shared 0 (+0)\n")
+    expect heard.ends_with("The fish wins.\n{words.how_to_start}\nYou dozed off. Goodbye.\n")
+    expect reply.is_closed()
+  })
+}
+
+test "part of a line keeps the hour from running out, but only has five minutes, even in a game" {
+  is_in_game = each(false, true)
+  with_server(() => {
+    seat("porch", ["ann"])
+    wait(59m)
+    _ = send("ann", "wh")
+    if is_in_game { _ = send("bob", "join porch bob\nstart\n") }
+    wait(290s)
+    expect not receive("ann").contains("Goodbye")
+    wait(15s)
     expect receive("ann") == "You dozed off. Goodbye.\n"
   })
 }
