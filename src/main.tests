@@ -1,6 +1,7 @@
 // These tests run the real main on a simulated network and clock, so a wait takes no time and a
 // race can be repeated.
 import clock { FakeRandom }
+import random
 import tasks
 import server/scenarios { checkpoint, close, send_sigterm, wait, write_bytes, write_bytes_until }
 import ./words
@@ -171,6 +172,60 @@ test "a guest who sleeps through a game hears its ending, and isn't dealt into t
     expect heard.contains("   0  ann: no bid; shared 0 (+0)\n")
     expect heard.ends_with("The fish wins.\n{words.how_to_start}\nYou dozed off. Goodbye.\n")
     expect reply.is_closed()
+  })
+}
+
+fn wait_until(began: Int, minute: Int, second: Int) {
+  wait(Duration.from_ms(began - checkpoint().at) + 1m * minute + 1s * second)
+}
+
+// In each minute, Ann may type a line at 0 seconds, Bob may start a game at 20, and Ann's
+// connection is checked at 50. Nobody moves, so a game takes 19 minutes and about 10 seconds.
+test "a guest is sent home just when they've been silent for an hour and no game is on" (
+  seed: u64,
+) {
+  set_time_limit(120s)
+  lines = ["", "who", "woh", "notes", "bid 0", "x".repeat(300)]
+  var rng = random.new(seed)
+  with_server(() => {
+    seat("porch", ["ann", "bob"])
+    began = checkpoint().at
+    var last_line = 0, game_ends: Int? = none, games = 0, heard = ""
+    for minute in 0..150 {
+      wait_until(began, minute, 0)
+      types = match minute - last_line {
+        0 => true
+        1..=59 => rng.below(90) == 0
+        60 => false  // The line would tie with the end of the hour.
+        else => rng.below(20) == 0
+      }
+
+      if types {
+        heard.add(send("ann", "{lines[rng.below(lines.size)]}\n"))
+        last_line = minute
+      }
+
+      has_dozed_off = minute - last_line >= 60
+      wait_until(began, minute, 20)
+      starts = game_ends is none and not has_dozed_off and rng.below(4) == 0
+      _ = send("bob", if starts { "start\n" } else { "\n" })
+      if starts {
+        game_ends = minute + 19
+        games += 1
+      }
+
+      wait_until(began, minute, 50)
+      if game_ends == minute { game_ends = none }
+      reply = write_bytes("ann", "", 1s)
+      heard.add(reply.bytes().utf8_lossy())
+      is_sent_home = has_dozed_off and game_ends is none
+      expect heard.ends_with("You dozed off. Goodbye.\n") == is_sent_home
+      expect reply.is_closed() == is_sent_home
+      if is_sent_home {
+        expect heard.count("  ann: no bid;") == games
+        return
+      }
+    }
   })
 }
 
