@@ -1,10 +1,5 @@
 # Notes
 
-## Open questions about the spec
-- **Should the silent hour run on during a game?** Here it does. So someone who has waited 59 minutes
-  without typing is disconnected a minute into a game that a friend starts, even on their own turn. It
-  could start afresh with each game.
-
 ## Rules that must always hold
 1. A relative keeps the same habit all game.
 2. Every tale is what its tellers' habits make of the catch, in the order of telling.
@@ -17,6 +12,8 @@
 8. Every tale goes by the last fish that the whole table had heard of by then.
 9. The unwinding runs from the announced tale back to Grandfather's real catch.
 10. The scoreboard has every player who stayed, with their own bid and shares.
+11. Nobody is sent home for the silent hour during a game, and starting game after game can't keep an
+    absent guest seated.
 
 ## Other rules that a player would notice
 - Tables have no password, and nothing stops one person from taking two seats.
@@ -40,6 +37,9 @@
   name will do.
 - A line that's refused gets a reply that begins with `!`, and costs nothing. But a line of more than 256
   bytes closes the connection if the player hasn't sat down yet.
-- A connection is closed after 5 silent minutes without a seat or partway through a line, after a silent
-  hour with a seat, or when it falls 64 KB behind in reading or reads nothing of a backlog for a minute.
+- A connection is closed after 5 silent minutes without a seat or partway through a line, or when it
+  falls 64 KB behind in reading or reads nothing of a backlog for a minute. A game doesn't put those off.
+- A seated guest is sent home after a silent hour. Any line, or part of one, starts the hour afresh. If
+  it runs out during a game, and they've still sent nothing when that ends or is called off, they hear
+  the whole ending and are then sent home. They aren't dealt into the next game, however soon it starts.
 - A guest who is 32 KB behind isn't told who comes and goes, or reminded to type `start`.

@@ -232,6 +232,8 @@ pub fn Game.new(names: [Name], deal: Deal) -> Game {
 
 pub fn Game.is_over(self) -> Bool { @phase is :ended(_) | :abandoned }
 
+pub fn Game.has_player(self, name: Name) -> Bool { @players.has(name) }
+
 pub fn Game.event_count(self) -> Size { @events.size }
 
 // Returns the events from position `from` on. Someone who takes the name of a player who has left

@@ -23,8 +23,20 @@ pub type Room {
   guests: Map<Name, Outbox> = Map(),
   game: Game? = none,               // A game is dropped as soon as it's over.
   deadline: MonotonicTime? = none,  // This is set while there's a game.
+  dozers: Set<Name> = Set(),        // These guests' silent hour has run out.
 }
   claim @guests.size <= max_guests
+  // No run of games keeps an absent guest seated: between games every dozer has been sent home, and
+  // only waking in time or leaving stops them being one.
+  claim every name in @dozers {
+    @guests.has(name) and (@game is not none or @guests[name].is_last)
+  }
+  claim every method except [wake] {
+    every name in old @dozers { @dozers.has(name) or not @guests.has(name) }
+  }
+  claim every method except [doze] {
+    every name in @dozers { old @dozers.has(name) }
+  }
   // A game always has a deadline. `follow_events` is what gives a new game its first.
   claim every method except [follow_events] {
     if old @has_clock_set() { @has_clock_set() }
@@ -79,6 +91,10 @@ fn Room.unseat(edit self, name: Name) {
   claim @guests.keys() == (old @guests).keys().filter(guest => guest != name)
     and not @guests.has(name)
   claim identical(@game, old @game)
+  claim every guest: Name {
+    @dozers.has(guest) == (guest != name and old @dozers.has(guest))
+  }
+
   claim every guest, before in old @guests {
     guest == name or @guests.get(guest) == after_notice(before, words.departure(name))
   }
@@ -88,7 +104,29 @@ fn Room.unseat(edit self, name: Name) {
   }
 
   @guests.retain((guest, _) => guest != name)
+  @dozers.swap_remove(name)
   @post_notice(words.departure(name))
+}
+
+// The guest's silent hour has run out. They're sent home as soon as no game is under way.
+pub fn Room.doze(edit self, name: Name) {
+  require @guests.has(name)
+  claim has_dozed(old self, name, self)
+
+  @dozers.add(name)
+  if @game is none { @guests[name].send_home() }
+}
+
+// The guest has broken their silence. That's too late if they've already been sent home.
+pub fn Room.wake(edit self, name: Name) {
+  claim @dozers.has(name) == old (@dozers.has(name) and @guests[name].is_last)
+  claim every other: Name {
+    other == name or @dozers.has(other) == old @dozers.has(other)
+  }
+
+  claim identical(self, Room { ..old self, dozers: @dozers })
+
+  if not @guests[name].is_last { @dozers.swap_remove(name) }
 }
 
 pub fn Room.run(edit self, name: Name, command: Command) {
@@ -97,7 +135,7 @@ pub fn Room.run(edit self, name: Name, command: Command) {
       has_moved(old self, name, :tell(name, voice, caught, chain), self)
     :bid(length) => has_moved(old self, name, :bid(name, length), self)
     :join(_, _) => has_told(old self, name, words.already_seated, self)
-    :start => old @game is none or has_told(old self, name, words.game_under_way, self)
+    :start => has_started(old self, name, self)
     :help => has_told(old self, name, words.help(), self)
     :who => has_told(old self, name, words.guest_list((old @guests).keys()), self)
     :notes | :quit => identical(@game, old @game)
@@ -121,14 +159,25 @@ pub fn Room.run(edit self, name: Name, command: Command) {
 
 fn Room.start(edit self, starter: Name) {
   if @game is not none { return @tell(starter, words.game_under_way) }
-  var rng = random.new(Random.bytes(8).load_le64(0)), players = @guests.keys()
+
+  // Between games, a dozer has a seat only until their goodbye has been sent.
+  if @dozers.has(starter) { return }
+  var rng = random.new(Random.bytes(8).load_le64(0))
+  var players = @guests.keys().filter(name => not @dozers.has(name))
   rng.shuffle(edit players)
+  prove if @guests.has(starter) { players.has(starter) }
+  prove every name: Name {
+    players.has(name) == (@guests.has(name) and not @dozers.has(name))
+  }
+
   @begin(players, Deal.draw(edit rng))
 }
 
 fn Room.begin(edit self, players: [Name], deal: Deal) {
   claim @has_clock_set()
-  claim new_game(players, deal) is some(game) and has_followed(old @guests, game, 0, self)
+  claim players.is_empty()
+    or (@game is some(game) and every name: Name { game.has_player(name) == players.has(name) })
+  claim new_game(players, deal) is some(game) and has_followed(old self, game, 0, self)
 
   @game = Game(players, deal)
   @follow_events(from: 0)
@@ -175,7 +224,7 @@ fn Room.play<E>(edit self, change: fn(edit Game) fails E) {
 
 // Tells each guest what they may see of the game's new events, and sets the clock by those.
 fn Room.follow_events(edit self, from: Size) {
-  claim old @game is some(game) and has_followed(old @guests, game, from, self)
+  claim old @game is some(game) and has_followed(old self, game, from, self)
 
   // The deadline only moves when the game moves on.
   claim @deadline == old @deadline
@@ -191,9 +240,21 @@ fn Room.follow_events(edit self, from: Size) {
   narrate_to(edit @guests, game, from)
   if game.time_limit_since(from) is some(limit) { @deadline = Clock.monotonic() + limit }
   if game.is_over() {
+    @post_notice(words.how_to_start)
+    send_home(edit @guests, @dozers)
     @game = none
     @deadline = none
-    @post_notice(words.how_to_start)
+  }
+}
+
+fn send_home(edit guests: Map<Name, Outbox>, dozers: Set<Name>) {
+  claim guests.keys() == (old guests).keys()
+  claim every name, before in old guests {
+    guests.get(name) == if dozers.has(name) { after_dozing(before) } else { before }
+  }
+
+  for name, edit outbox in guests {
+    if dozers.has(name) { outbox.send_home() }
   }
 }
 
@@ -208,7 +269,11 @@ fn narrate_to(edit guests: Map<Name, Outbox>, game: Game, from: Size) {
 
 pub fn Room.has_output(self, name: Name) -> Bool { not @guests[name].text.is_empty() }
 
-pub fn Room.take_output(edit self, name: Name) -> Outbox { replace(edit @guests[name], Outbox {}) }
+// `is_last` stays set, so a goodbye can't be taken back while it's being sent.
+pub fn Room.take_output(edit self, name: Name) -> Outbox {
+  edit outbox = @guests[name]
+  Outbox { text: replace(edit outbox.text, ""), is_last: outbox.is_last }
+}
 
 pub fn Room.tell(edit self, name: Name, message: Str) {
   claim has_told(old self, name, message, self)
@@ -218,7 +283,8 @@ pub fn Room.tell(edit self, name: Name, message: Str) {
 
 // Tells everyone something that they can play without.
 fn Room.post_notice(edit self, notice: Str) {
-  claim @guests.keys() == (old @guests).keys() and identical(@game, old @game)
+  claim @guests.keys() == (old @guests).keys()
+    and identical(self, Room { ..old self, guests: @guests })
   claim every name, before in old @guests { after_notice(before, notice) == @guests[name] }
   claim every name, before in old @guests { leaves_room_for_game(before, @guests[name]) }
 
@@ -233,6 +299,11 @@ fn Outbox.with_events(take self, events: [Event], viewer: Name) -> Outbox {
 // A guest who is far behind misses the notice, or a flood of them could cost that guest their seat.
 fn Outbox.add_notice(edit self, notice: Str) {
   if @text.size + notice.size < max_size_for_notices { @add(notice) }
+}
+
+fn Outbox.send_home(edit self) {
+  @add(words.idle_too_long)
+  @is_last = true
 }
 
 fn Outbox.add(edit self, message: Str) {

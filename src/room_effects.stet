@@ -8,6 +8,7 @@ import ./game { Change, outcome_of }
 spec fn has_told(before: Room, name: Name, message: Str, after: Room) -> Bool {
   after.guests.keys() == before.guests.keys()
     and identical(after.game, before.game)
+    and identical(after.dozers, before.dozers)
     and before.guests.get(name) is some(outbox)
     and after.guests.get(name) == after_message(outbox, message)
     and every other: Name {
@@ -16,15 +17,18 @@ spec fn has_told(before: Room, name: Name, message: Str, after: Room) -> Bool {
 }
 
 // Each guest has been sent their own view of the game's new events, and nothing else about it.
-spec fn has_followed(guests: Map<Name, Outbox>, game: Game, from: Size, room: Room) -> Bool {
-  room.guests.keys() == guests.keys()
+spec fn has_followed(before: Room, game: Game, from: Size, after: Room) -> Bool {
+  after.guests.keys() == before.guests.keys()
+    and identical(after.dozers, before.dozers)
     and (if game.is_over() {
-      room.game is none
+      after.game is none
     } else {
-      room.game is some(kept) and identical(kept, game)
+      after.game is some(kept) and identical(kept, game)
     })
-    and every name, before in guests {
-      room.guests.has(name) and after_following(before, game, from, name) == room.guests.get(name)
+    and every name, outbox in before.guests {
+      after.guests.has(name)
+        and after_following(outbox, game, from, name, before.dozers.has(name))
+          == after.guests.get(name)
     }
 }
 
@@ -32,7 +36,7 @@ spec fn has_followed(guests: Map<Name, Outbox>, game: Game, from: Size, room: Ro
 spec fn has_played(before: Room, change: Change, after: Room) -> Bool {
   before.game is some(game)
     and outcome_of(game, change) is some(outcome)
-    and has_followed(before.guests, outcome.game, game.event_count(), after)
+    and has_followed(before, outcome.game, game.event_count(), after)
 }
 
 // A move is played, or else only the guest who tried it is told why not.
@@ -46,6 +50,20 @@ spec fn has_moved(before: Room, name: Name, change: Change, after: Room) -> Bool
   }
 }
 
+// Everyone is dealt in but the dozers, and a dozer can't start a game.
+spec fn has_started(before: Room, starter: Name, after: Room) -> Bool {
+  if before.game is not none {
+    return has_told(before, starter, words.game_under_way, after)
+  }
+
+  if before.dozers.has(starter) { return identical(after, before) }
+  if before.guests.has(starter) {
+    after.game is some(game) and every name: Name {
+      game.has_player(name) == (before.guests.has(name) and not before.dozers.has(name))
+    }
+  }
+}
+
 // Anyone can come and go as often as they like, so that mustn't cut a guest off, or take the last
 // 32 KB of their outbox. That's enough for the text of several games.
 spec fn leaves_room_for_game(before: Outbox, after: Outbox) -> Bool {
@@ -55,6 +73,7 @@ spec fn leaves_room_for_game(before: Outbox, after: Outbox) -> Bool {
 
 spec fn has_joined(before: Room, name: Name, after: Room) -> Bool {
   identical(after.game, before.game)
+    and identical(after.dozers, before.dozers)
     and after_message(Outbox {}, words.welcome(name, after.guests.keys())) is some(welcomed)
     and after.guests.get(name) == after_message(
       welcomed,
@@ -71,10 +90,37 @@ spec fn has_left(before: Room, name: Name, after: Room) -> Bool {
   if rest.game is none { identical(after, rest) } else { has_played(rest, :leave(name), after) }
 }
 
-// What a guest's outbox holds once they've been told of the game's new events.
-spec fn after_following(before: Outbox, game: Game, from: Size, viewer: Name) -> Outbox? {
+// During a game the guest is only marked, and nobody is told anything. Otherwise they're sent home.
+spec fn has_dozed(before: Room, name: Name, after: Room) -> Bool {
+  after.guests.keys() == before.guests.keys()
+    and identical(after.game, before.game)
+    and (every guest: Name {
+      after.dozers.has(guest) == (guest == name or before.dozers.has(guest))
+    })
+    and every guest, outbox in before.guests {
+      after.guests.get(guest)
+        == if guest == name and before.game is none { after_dozing(outbox) } else { outbox }
+    }
+}
+
+// What a guest's outbox holds once they've been told of the game's new events. A dozer hears all of
+// them, and is only sent home once the game is over.
+spec fn after_following(
+  before: Outbox,
+  game: Game,
+  from: Size,
+  viewer: Name,
+  is_dozer: Bool,
+) -> Outbox? {
   told = try after_news(before, game, from, viewer)
-  if game.is_over() { after_notice(told, words.how_to_start) } else { told }
+  if not game.is_over() { return told }
+  reminded = try after_notice(told, words.how_to_start)
+  if is_dozer { after_dozing(reminded) } else { reminded }
+}
+
+spec fn after_dozing(before: Outbox) -> Outbox? {
+  told = try after_message(before, words.idle_too_long)
+  Outbox { ..told, is_last: true }
 }
 
 // Proofs only need these three to be the same for the same arguments, so they needn't read the

@@ -9,6 +9,7 @@ import ./game { announce_the_same, changes_look_alike, look_alike, start_alike }
 pub spec fn rooms_look_alike(a: Room, b: Room, viewer: Name) -> Bool {
   a.guests.keys() == b.guests.keys()
     and a.guests.get(viewer) == b.guests.get(viewer)
+    and a.dozers.has(viewer) == b.dozers.has(viewer)
     and match (a.game, b.game) {
       (some(one), some(other)) => look_alike(one, other, viewer)
       (none, none) => true
@@ -172,6 +173,26 @@ pub fn leaving_keeps_secrets(
   a.leave(name)
   b.leave(name)
   proof if (old a).guests.has(name) { leave_alike(old a, old b, name, a, b, viewer) }
+  proof_only(rooms_look_alike(a, b, viewer))
+}
+
+pub fn dozing_keeps_secrets(edit a: Room, edit b: Room, name: Name, viewer: Name) -> ProofOnly<Bool>
+    fails nothing {
+  proved require rooms_look_alike(a, b, viewer)
+  claim result
+
+  a.doze(name)
+  b.doze(name)
+  proof_only(rooms_look_alike(a, b, viewer))
+}
+
+pub fn waking_keeps_secrets(edit a: Room, edit b: Room, name: Name, viewer: Name) -> ProofOnly<Bool>
+    fails nothing {
+  proved require rooms_look_alike(a, b, viewer)
+  claim result
+
+  a.wake(name)
+  b.wake(name)
   proof_only(rooms_look_alike(a, b, viewer))
 }
 

@@ -8,7 +8,7 @@ import ./room { JoinRefusal }
 import ./words
 
 const max_line_size = 256
-const seated_idle_timeout = 1h  // This is long enough to watch the slowest game in silence.
+const max_seated_silence = 1h
 
 pub const options: listener.Options = listener.Options {
   idle_timeout: 5m,
@@ -22,20 +22,35 @@ pub const options: listener.Options = listener.Options {
 pub fn handle_connection(edit connection: Connection) {
   connection.send("{words.greeting}\n")
   seat = find_seat(edit connection) else return connection.send("{words.farewell}\n")
-  connection.idle_timeout = seated_idle_timeout
+
+  // What a silent hour leads to is up to the table, so it's timed here and not by the listener.
+  // Once the table has been told, `dozes_at` is none until the guest sends something.
+  connection.idle_timeout = forever
+  var dozes_at: MonotonicTime? = Clock.monotonic() + max_seated_silence
   loop {
     outbox = seat.take_output()
     connection.send(outbox.text)
     if outbox.is_last { return }
 
     connection.mark_idle()
-    command = next_command(edit connection, seat) catch Mistake(mistake) {
-      seat.change((edit room) => room.tell(seat.name, words.explain_mistake(mistake)))
-      continue
+    time_left = if dozes_at is some(time) { time - Clock.monotonic() } else { forever }
+    if connection.wait_for_input_or(seat.notify(), time_left, () => seat.has_output()) is :input {
+      if dozes_at is none { seat.change((edit room) => room.wake(seat.name)) }
+      answer_line(edit connection, seat)
+      dozes_at = Clock.monotonic() + max_seated_silence
+    } else if dozes_at is some(time) and Clock.monotonic() >= time {
+      seat.change((edit room) => room.doze(seat.name))
+      dozes_at = none
     }
-
-    if command is some(given) { seat.change((edit room) => room.run(seat.name, given)) }
   }
+}
+
+fn answer_line(edit connection: Connection, seat: Seat) {
+  command = next_command(edit connection, seat) catch Mistake(mistake) {
+    return seat.change((edit room) => room.tell(seat.name, words.explain_mistake(mistake)))
+  }
+
+  if command is some(given) { seat.change((edit room) => room.run(seat.name, given)) }
 }
 
 // Talks to a newcomer until they've sat down. Returns none if they quit instead.

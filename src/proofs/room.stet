@@ -14,8 +14,9 @@ proof fn follow_alike(
   viewer: Name,
 ) {
   require a.guests.keys() == b.guests.keys() and a.guests.get(viewer) == b.guests.get(viewer)
+  require a.dozers.has(viewer) == b.dozers.has(viewer)
   require look_alike(left, right, viewer) and from <= left.event_count()
-  require has_followed(a.guests, left, from, c) and has_followed(b.guests, right, from, d)
+  require has_followed(a, left, from, c) and has_followed(b, right, from, d)
   claim rooms_look_alike(c, d, viewer)
 
   show_the_same_events(left, right, viewer, from)
@@ -70,6 +71,11 @@ proof fn leave_alike(a: Room, b: Room, name: Name, c: Room, d: Room, viewer: Nam
   claim rooms_look_alike(c, d, viewer)
 
   if without_guest(a, name) is some(left) and without_guest(b, name) is some(right) {
+    prove left.guests.keys() == right.guests.keys()
+    prove a.guests.has(viewer) == b.guests.has(viewer)
+    prove left.guests.has(viewer) == (viewer != name and a.guests.has(viewer))
+    prove right.guests.has(viewer) == left.guests.has(viewer)
+    prove left.guests.get(viewer) == right.guests.get(viewer) by { cases left.guests.has(viewer) }
     prove rooms_look_alike(left, right, viewer)
     if left.game is not none {
       play_alike(left, right, :leave(name), :leave(name), c, d, viewer)
