@@ -283,6 +283,51 @@ test "a latecomer watches, and plays in the next game" {
   })
 }
 
+// Eve joins the table and quits, on a new connection each time.
+fn come_and_go(times: Int) {
+  for _ in 0..times {
+    expect send("eve", "join porch eve\nquit\n").contains("Welcome, eve.")
+    close("eve")
+  }
+}
+
+test "a table is told of watchers ten times in a game, and afresh in the next" {
+  with_server(() => {
+    _ = start_for_two()
+    come_and_go(times: 100)
+    for player in ["ann", "bob"] {
+      expect receive(player) == "eve pulls up a chair.\neve has gone home.\n".repeat(5)
+    }
+
+    seat("porch", ["cy"])
+    expect receive("ann") == ""
+    expect send("bob", "who\n") == "At the table: ann, bob, cy.\n"
+    _ = send("bob", "quit\n")
+    for guest in ["ann", "cy"] { expect first_line(receive(guest)) == "bob has gone home." }
+
+    for _ in 0..12 { wait(1m) }
+    for guest in ["ann", "cy"] { expect receive(guest).contains("=== Scores ===") }
+    seat("porch", ["di"])
+    for guest in ["ann", "cy"] { expect receive(guest) == "di pulls up a chair.\n" }
+
+    _ = send("ann", "start\n")
+    seat("porch", ["eve"])
+    for guest in ["ann", "cy", "di"] { expect receive(guest).ends_with("eve pulls up a chair.\n") }
+  })
+}
+
+test "watchers who come and go at once share the ten notices" {
+  with_server(() => {
+    _ = start_for_two()
+    _ = simulate(only: [], () => tasks.map_index(4, i => {
+      for visit in 0..2 { _ = send("w{i}-{visit}", "join porch w{i}\nquit\n") }
+    }))
+
+    heard = receive("ann")
+    expect heard.count("\n") == 10 and receive("bob") == heard
+  })
+}
+
 test "when everyone types start at once, one game begins" {
   with_server(() => {
     seat("porch", ["p0", "p1", "p2"])
