@@ -34,6 +34,55 @@ test "a stranger who keeps coming and going can't put a slow reader out of their
   expect outbox.text.count(">> Your turn") == 4 and outbox.text.contains("=== Scores ===")
 }
 
+// Anyone but Ann may come or go at any time, so a player can come back to watch, and a table can be
+// full. What Ann hears of a game is compared with a copy of the table that no watcher visits.
+test "a game's first ten watcher notices are heard, with all of the game, and no more" (seed: u64) {
+  names: List<Name> = ["bob", "cy", "di", "eve", "fay", "gus"]
+  var rng = random.new(seed), room = Room()
+  room.join("ann")
+  for _ in 0..3 {
+    for _ in 0..rng.below(15) {
+      _ = room.take_output("ann")
+      notice = room.come_or_go(names[rng.below(names.size)])
+      expect room.take_output("ann").text == notice
+    }
+
+    room.run("ann", :start)
+    _ = room.take_output("ann")
+    var players = Set.of(room.guests.keys()), unvisited = copy room, watcher_lines = 0
+    visits_per_turn = rng.below(6)
+    while room.game is not none {
+      var notice = ""
+      name = names[rng.below(names.size)]
+      if rng.below(visits_per_turn + 1) == 0 {
+        room.time_out()
+        unvisited.time_out()
+      } else if players.swap_remove(name) {
+        room.leave(name)
+        unvisited.leave(name)
+        expect room.guests["ann"].text.starts_with("{name} has gone home.\n")
+      } else {
+        line = room.come_or_go(name)
+        if not line.is_empty() { watcher_lines += 1 }
+        if watcher_lines <= 10 { notice = line }
+      }
+
+      expect room.take_output("ann").text == notice + unvisited.take_output("ann").text
+    }
+  }
+}
+
+// Returns the line that would announce it, which is empty if the table was full.
+fn Room.come_or_go(edit self, name: Name) -> Text {
+  if @guests.has(name) {
+    @leave(name)
+    return "{name} has gone home.\n"
+  }
+
+  @join(name) catch :table_full { return "" }
+  "{name} pulls up a chair.\n"
+}
+
 // Ann dozes off in a game with Bob.
 fn room_with_dozer() -> Room {
   var room = Room()
