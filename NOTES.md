@@ -14,6 +14,8 @@
 10. The scoreboard has every player who stayed, with their own bid and shares.
 11. Nobody is sent home for the silent hour during a game, and starting game after game can't keep an
     absent guest seated.
+12. However often watchers come and go, I get at most 10 lines about it in a game, and miss nothing of
+    the game itself.
 
 ## Other rules that a player would notice
 - Tables have no password, and nothing stops one person from taking two seats.
@@ -24,6 +26,9 @@
 - Whoever quits or is disconnected is out of that game, with their turns, bid and points. If they come
   back, they watch. A game with no players left is called off.
 - Someone who joins during a game watches it, and plays in the next. Watchers count toward the six seats.
+- In each game, the table is told only the first 10 arrivals and departures of watchers, counted
+  together, whatever their names. `who` still shows the rest. A player's departure doesn't count and is
+  still announced, and so is everyone's coming and going between games.
 - The last fish is the latest shared tale, or at first the one that the server mentions. A whisper
   doesn't count, since topping it would give it away.
 - Rounding up to a multiple of 10 leaves 20 at 20.

@@ -13,6 +13,7 @@ import ./words
 pub const max_guests = 6
 const max_outbox_size = 64 << 10  // A client that falls further behind than this is disconnected.
 const max_size_for_notices = max_outbox_size / 2
+const max_watcher_notices = 10
 
 // Text that's waiting to be sent. If `is_last` is set, the connection ends after it.
 pub data Outbox { text: Text = "", is_last: Bool = false }
@@ -24,8 +25,16 @@ pub type Room {
   game: Game? = none,               // A game is dropped as soon as it's over.
   deadline: MonotonicTime? = none,  // This is set while there's a game.
   dozers: Set<Name> = Set(),        // These guests' silent hour has run out.
+  watcher_notices: Size = 0,        // This game's announced arrivals and departures of watchers.
 }
   claim @guests.size <= max_guests
+  // Each game has ten notices about watchers. Only coming and going spends them, and nothing gives
+  // one back until the game is over.
+  claim @watcher_notices <= if @game is none { 0 } else { 10 }
+  claim every method { @game is none or @watcher_notices >= old @watcher_notices }
+  claim every method except [join, try_to_join, leave, unseat, announce] {
+    @game is none or @watcher_notices == old @watcher_notices
+  }
   // No run of games keeps an absent guest seated: between games every dozer has been sent home, and
   // only waking in time or leaving stops them being one.
   claim every name in @dozers {
@@ -72,7 +81,7 @@ pub fn Room.join(edit self, name: Name) {
 
   if @guests.has(name) { fail JoinRefusal.name_taken }
   if @guests.size >= max_guests { fail JoinRefusal.table_full }
-  @post_notice(words.arrival(name))
+  @announce(name, words.arrival(name))
   @guests[name] = Outbox {}
   @tell(name, words.welcome(name, @guests.keys()))
   @tell(name, if @game is none { words.how_to_start } else { words.watching })
@@ -90,13 +99,14 @@ pub fn Room.leave(edit self, name: Name) {
 fn Room.unseat(edit self, name: Name) {
   claim @guests.keys() == (old @guests).keys().filter(guest => guest != name)
     and not @guests.has(name)
-  claim identical(@game, old @game)
+  claim identical(@game, old @game) and @watcher_notices == notices_after(old self, name)
   claim every guest: Name {
     @dozers.has(guest) == (guest != name and old @dozers.has(guest))
   }
 
   claim every guest, before in old @guests {
-    guest == name or @guests.get(guest) == after_notice(before, words.departure(name))
+    guest == name
+      or @guests.get(guest) == after_announcement(old self, name, words.departure(name), before)
   }
 
   claim every guest, before in old @guests {
@@ -105,7 +115,7 @@ fn Room.unseat(edit self, name: Name) {
 
   @guests.retain((guest, _) => guest != name)
   @dozers.swap_remove(name)
-  @post_notice(words.departure(name))
+  @announce(name, words.departure(name))
 }
 
 // The guest's silent hour has run out. They're sent home as soon as no game is under way.
@@ -244,6 +254,7 @@ fn Room.follow_events(edit self, from: Size) {
     send_home(edit @guests, @dozers)
     @game = none
     @deadline = none
+    @watcher_notices = 0
   }
 }
 
@@ -279,6 +290,25 @@ pub fn Room.tell(edit self, name: Name, message: Str) {
   claim has_told(old self, name, message, self)
 
   @guests[name].add(message)
+}
+
+// Tells everyone that a guest has come or gone, unless the game has had enough of that from
+// watchers. A flood of it would bury the players' prompts.
+fn Room.announce(edit self, name: Name, notice: Str) {
+  claim @guests.keys() == (old @guests).keys() and @watcher_notices == notices_after(old self, name)
+  claim identical(self, Room { ..old self, guests: @guests, watcher_notices: @watcher_notices })
+  claim every guest, before in old @guests {
+    after_announcement(old self, name, notice, before) == @guests[guest]
+  }
+
+  claim every guest, before in old @guests { leaves_room_for_game(before, @guests[guest]) }
+
+  if @game is some(game) and not game.has_player(name) {
+    if @watcher_notices >= max_watcher_notices { return }
+    @watcher_notices += 1
+  }
+
+  @post_notice(notice)
 }
 
 // Tells everyone something that they can play without.

@@ -9,6 +9,7 @@ spec fn has_told(before: Room, name: Name, message: Str, after: Room) -> Bool {
   after.guests.keys() == before.guests.keys()
     and identical(after.game, before.game)
     and identical(after.dozers, before.dozers)
+    and after.watcher_notices == before.watcher_notices
     and before.guests.get(name) is some(outbox)
     and after.guests.get(name) == after_message(outbox, message)
     and every other: Name {
@@ -23,7 +24,9 @@ spec fn has_followed(before: Room, game: Game, from: Size, after: Room) -> Bool 
     and (if game.is_over() {
       after.game is none
     } else {
-      after.game is some(kept) and identical(kept, game)
+      after.game is some(kept)
+        and identical(kept, game)
+        and after.watcher_notices == before.watcher_notices
     })
     and every name, outbox in before.guests {
       after.guests.has(name)
@@ -71,16 +74,35 @@ spec fn leaves_room_for_game(before: Outbox, after: Outbox) -> Bool {
     and after.text.size <= max(before.text.size, max_outbox_size - (32 << 10))
 }
 
+spec fn is_watcher(room: Room, name: Name) -> Bool {
+  room.game is some(game) and not game.has_player(name)
+}
+
+// What an outbox holds once this guest has come or gone. Only a watcher can go unannounced, and
+// only after the game's first ten notices about watchers.
+spec fn after_announcement(room: Room, name: Name, notice: Str, before: Outbox) -> Outbox? {
+  if is_watcher(room, name) and room.watcher_notices >= 10 {
+    before
+  } else {
+    after_notice(before, notice)
+  }
+}
+
+spec fn notices_after(room: Room, name: Name) -> Int {
+  if is_watcher(room, name) { min(room.watcher_notices + 1, 10) } else { room.watcher_notices }
+}
+
 spec fn has_joined(before: Room, name: Name, after: Room) -> Bool {
   identical(after.game, before.game)
     and identical(after.dozers, before.dozers)
+    and after.watcher_notices == notices_after(before, name)
     and after_message(Outbox {}, words.welcome(name, after.guests.keys())) is some(welcomed)
     and after.guests.get(name) == after_message(
       welcomed,
       if after.game is none { words.how_to_start } else { words.watching },
     )
     and every guest, outbox in before.guests {
-      after.guests.get(guest) == after_notice(outbox, words.arrival(name))
+      after.guests.get(guest) == after_announcement(before, name, words.arrival(name), outbox)
     }
 }
 

@@ -10,6 +10,7 @@ pub spec fn rooms_look_alike(a: Room, b: Room, viewer: Name) -> Bool {
   a.guests.keys() == b.guests.keys()
     and a.guests.get(viewer) == b.guests.get(viewer)
     and a.dozers.has(viewer) == b.dozers.has(viewer)
+    and a.watcher_notices == b.watcher_notices
     and match (a.game, b.game) {
       (some(one), some(other)) => look_alike(one, other, viewer)
       (none, none) => true

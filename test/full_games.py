@@ -100,6 +100,20 @@ async def send_huge_line():
     assert heard.endswith(b"! That line is too long.\nGoodbye, and tight lines.\n"), heard
 
 
+async def come_and_go_during_a_game():
+    reader, writer = await asyncio.open_connection("127.0.0.1", PORT)
+    writer.write(b"join busy ann\nstart\n")
+    await reader.readuntil(b" points)\n")  # That's the end of Ann's prompt.
+    for _ in range(5000):
+        visit, visitor = await asyncio.open_connection("127.0.0.1", PORT)
+        visitor.write(b"join busy eve\nquit\n")
+        assert b"Welcome, eve." in await visit.read()
+        visitor.close()
+    writer.write(b"quit\n")
+    heard = await reader.read()
+    assert heard == b"eve pulls up a chair.\neve has gone home.\n" * 5 + b"Goodbye, and tight lines.\n", heard
+
+
 async def play_and_check(table, name, table_size):
     check(name, *await play(table, name, table_size))
 
@@ -110,7 +124,7 @@ async def play_everywhere():
         for table in range(TABLES)
         for seat in range(table % 6 + 1)
     ]
-    await asyncio.wait_for(asyncio.gather(send_huge_line(), *players), 50)
+    await asyncio.wait_for(asyncio.gather(send_huge_line(), come_and_go_during_a_game(), *players), 50)
 
 
 server = subprocess.Popen(

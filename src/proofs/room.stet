@@ -14,7 +14,7 @@ proof fn follow_alike(
   viewer: Name,
 ) {
   require a.guests.keys() == b.guests.keys() and a.guests.get(viewer) == b.guests.get(viewer)
-  require a.dozers.has(viewer) == b.dozers.has(viewer)
+  require a.dozers.has(viewer) == b.dozers.has(viewer) and a.watcher_notices == b.watcher_notices
   require look_alike(left, right, viewer) and from <= left.event_count()
   require has_followed(a, left, from, c) and has_followed(b, right, from, d)
   claim rooms_look_alike(c, d, viewer)
