@@ -21,10 +21,14 @@ test "a guest who reads nothing is cut off, and the others aren't" {
 test "a stranger who keeps coming and going can't put a slow reader out of their game" {
   var room = Room()
   room.join("ann")
-  room.run("ann", :start)
-  for _ in 0..2000 {
-    room.join("cy")
-    room.leave("cy")
+
+  // Only between games are there enough notices to fill an outbox.
+  for starts in [false, true] {
+    if starts { room.run("ann", :start) }
+    for _ in 0..2000 {
+      room.join("cy")
+      room.leave("cy")
+    }
   }
 
   // That's four turns, the bidding, three tellings and the scores.
