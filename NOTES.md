@@ -11,11 +11,16 @@
 7. A player who leaves or goes quiet can't hold up the game, or cost another a turn, a bid or a share.
 8. Every tale goes by the last fish that the whole table had heard of by then.
 9. The unwinding runs from the announced tale back to Grandfather's real catch.
-10. The scoreboard has every player who stayed, with their own bid and shares.
+10. The scoreboard has every player who stayed, with their own bid, shares and hunches.
 11. Nobody is sent home for the silent hour during a game, and starting game after game can't keep an
     absent guest seated.
 12. However often watchers come and go, I get at most 10 lines about it in a game, and miss nothing of
     the game itself.
+13. Until the bidding has closed, nobody else learns which habit my hunch named, and nothing that anyone
+    hears, I included, depends on whether a hunch is right.
+14. Each relative pays "first" at most once in a game, and it goes to the earliest right hunch made on a
+    turn by a player who stayed.
+15. Making hunches can't hold up a game, or change a habit, a tale or the last fish.
 
 ## Other rules that a player would notice
 - Tables have no password, and nothing stops one person from taking two seats.
@@ -23,8 +28,15 @@
 - Others see which relatives a whisper went through, but neither number.
 - A turn lasts 2 minutes and is then lost. The bidding lasts 3 minutes, or until everyone has bid. The
   unwinding pauses for 2 seconds between tellings.
-- Whoever quits or is disconnected is out of that game, with their turns, bid and points. If they come
-  back, they watch. A game with no players left is called off.
+- Whoever quits or is disconnected is out of that game, with their turns, bid, hunches and points. If
+  they come back, they watch. A game with no players left is called off.
+- The ending never shows a leaver's hunches, and the rest are judged as if those hadn't been made. `notes`
+  keeps the line that the table heard, "ann has a hunch about Ada.", which names no habit.
+- A hunch stands even if its maker then runs out of time. Two relatives may be given the same habit.
+- `notes` lists hunches in order among the clues. During a turn it ends with the prompt, or with whose
+  turn it is, even after a hunch.
+- The ending lists the hunches in the order made, between the habits and the scores. With none to show it
+  has no such section, and only a player who made any has them on their score line.
 - Someone who joins during a game watches it, and plays in the next. Watchers count toward the six seats.
 - In each game, the table is told only the first 10 arrivals and departures of watchers, counted
   together, whatever their names. `who` still shows the rest. A player's departure doesn't count and is
@@ -37,9 +49,10 @@
   `help` tells every player of it.
 - A bid above 60 is right if it would produce the tale.
 - The ending lists every catch of 1 to 60 inches that would have been right, and any longer bid that was.
-- Tied players share the win, but nobody wins with 0 points. Points don't carry over to the next game.
+- Tied players share the win, but nobody wins with 0 points or fewer. Points and hunches don't carry over
+  to the next game.
 - Capitals are read as small letters. A name is 1 to 16 of a-z, 0-9, - and _. The start of a relative's
-  name will do.
+  name will do, but a habit's word has to be whole.
 - A line that's refused gets a reply that begins with `!`, and costs nothing. But a line of more than 256
   bytes closes the connection if the player hasn't sat down yet.
 - A connection is closed after 5 silent minutes without a seat or partway through a line, or when it
