@@ -5,17 +5,18 @@
 // triple the longest fish so far. A game is too short for that to overflow.
 pub type Length = Int where it >= 1
 
-pub table Habit       | description: Str {
-  doubles             | "doubles it"
-  adds_half           | "adds half as much again, rounding up"
-  adds_five           | "adds 5"
-  adds_a_foot         | "adds a foot, which is 12"
-  adds_last_digit     | "adds its last digit, so 17 becomes 24"
-  adds_ten_if_odd     | "adds 10 if it's odd"
-  rounds_to_ten       | "rounds up to a multiple of 10"
-  rounds_to_feet      | "rounds up to whole feet, a multiple of 12"
-  insists_on_two_feet | "makes it at least two feet, which is 24"
-  tops_last_fish      | "makes it at least 1 more than the last fish mentioned"
+// A player names a habit by its word.
+pub table Habit       | word: Str | description: Str {
+  doubles             | "double"  | "doubles it"
+  adds_half           | "half"    | "adds half as much again, rounding up"
+  adds_five           | "five"    | "adds 5"
+  adds_a_foot         | "foot"    | "adds a foot, which is 12"
+  adds_last_digit     | "digit"   | "adds its last digit, so 17 becomes 24"
+  adds_ten_if_odd     | "odd"     | "adds 10 if it's odd"
+  rounds_to_ten       | "tens"    | "rounds up to a multiple of 10"
+  rounds_to_feet      | "dozens"  | "rounds up to whole feet, a multiple of 12"
+  insists_on_two_feet | "minimum" | "makes it at least two feet, which is 24"
+  tops_last_fish      | "top"     | "makes it at least 1 more than the last fish mentioned"
 }
 
 // What each habit means. The claims about chains and bids are stated in terms of this.

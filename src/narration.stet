@@ -59,7 +59,7 @@ fn cast() -> Text {
   """
     {Relative.all.map(relative => relative.title).join(", ")}:
     each stretches a fish in a different one of these ways, all game long.
-    {Habit.all.map(habit => "  - {habit.description}").join("\n")}
+    {Habit.all.map(habit => "  - {habit.word}: {habit.description}").join("\n")}
     """
 }
 

@@ -11,6 +11,22 @@ test "a telling that changed nothing isn't called a stretch" {
     == "Uncle Bert said 30, and had heard just that.{habit}"
 }
 
+test "the opening and the notes list each habit with its word" {
+  text = each(narrate(:began(["ann"], 4, 20), "ann"), notes([], "ann"))
+  expect text.lines().filter(line => line.starts_with("  - ")) == [
+    "  - double: doubles it",
+    "  - half: adds half as much again, rounding up",
+    "  - five: adds 5",
+    "  - foot: adds a foot, which is 12",
+    "  - digit: adds its last digit, so 17 becomes 24",
+    "  - odd: adds 10 if it's odd",
+    "  - tens: rounds up to a multiple of 10",
+    "  - dozens: rounds up to whole feet, a multiple of 12",
+    "  - minimum: makes it at least two feet, which is 24",
+    "  - top: makes it at least 1 more than the last fish mentioned",
+  ]
+}
+
 expect winners_line([]) == "Nobody scored. The fish wins."
 expect winners_line(["ann", "bob"]) == "ann and bob share the win!"
 
