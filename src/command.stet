@@ -1,13 +1,14 @@
 // Reads the lines that players type.
 import ./family { Catch, Chain, Relative }
 import ./game { Voice }
-import ./habit { Length }
+import ./habit { Habit, Length }
 import ./name { Name }
 
 pub type Command =
   | join(table_name: Name, name: Name)
   | start
   | tell(voice: Voice, caught: Catch, chain: Chain)
+  | hunch(relative: Relative, habit: Habit)
   | bid(length: Length)
   | notes
   | help
@@ -21,6 +22,8 @@ pub type Mistake =
   | bad_catch
   | bad_relative
   | bad_chain
+  | bad_hunch
+  | bad_habit
   | bad_bid
   | line_too_long
 
@@ -35,6 +38,8 @@ pub fn parse(line: [u8]) -> Command? {
     ["start"] => :start
     ["whisper", ..] => parse_telling(:whisper, words[1..])
     ["share", ..] => parse_telling(:share, words[1..])
+    ["hunch", relative, habit] => :hunch(parse_relative(relative), parse_habit(habit))
+    ["hunch", ..] => fail Mistake.bad_hunch
     ["bid", length] => :bid(parse_length(length) else fail Mistake.bad_bid)
     ["bid", ..] => fail Mistake.bad_bid
     ["notes"] => :notes
@@ -60,4 +65,8 @@ fn parse_telling(voice: Voice, words: [Str]) -> Command {
 fn parse_relative(word: Str) -> Relative {
   Relative.all.first_where(relative => relative.name.starts_with(word))
     else fail Mistake.bad_relative
+}
+
+fn parse_habit(word: Str) -> Habit {
+  Habit.all.first_where(habit => habit.word == word) else fail Mistake.bad_habit
 }

@@ -21,6 +21,13 @@ test "a chain needs two tellers or more, each just once" {
   expect parse("share 12 {each("", "ada", "ada a", "a b c d e a")}") fails :bad_chain
 }
 
+test "a hunch takes the start of a relative's name, and a habit's whole word" {
+  habit = each(Habit.all)
+  expect parse("HUNCH Be {habit.word.upper_ascii()}") == :hunch(:bert, habit)
+  expect parse("hunch bert {habit.word[..habit.word.size - 1]}") fails :bad_habit
+  expect parse("hunch bert {habit.word}s") fails :bad_habit
+}
+
 test "a name is short and has only plain characters" {
   name = each("", "two words", "a:b", "\x1b[2j", "zoë", "a".repeat(17))
   expect parse("join porch {name}") fails :bad_join

@@ -1,6 +1,7 @@
 // What happens in a game, and how much of it each person may see.
-import ./family { Chain, Story, Tale, Telling }
+import ./family { Chain, Relative, Story, Tale, Telling }
 import ./habit { Length }
+import ./hunch { Hunch }
 import ./name { Name }
 import ./score { Ending }
 
@@ -14,6 +15,8 @@ pub type Event =
   | shared(player: Name, story: Story)
   | whispered(player: Name, story: Story)
   | overheard(player: Name, chain: Chain)  // This is how a whisper looks to everyone else.
+  | hunch_made(hunch: Hunch)
+  | hunch_sealed(player: Name, relative: Relative)  // This is how a hunch looks to everyone else.
   | turn_missed(player: Name)
   | tale_arrived(tale: Tale)
   | bid_placed(player: Name, bid: Length)
@@ -27,6 +30,7 @@ pub type Event =
 pub fn Event.seen_by(self, viewer: Name?) -> Event {
   match self {
     :whispered(player, story) if viewer != player => :overheard(player, story.tale.chain)
+    :hunch_made(hunch) if viewer != hunch.player => :hunch_sealed(hunch.player, hunch.relative)
     :bid_placed(player, _) if viewer != player => :bid_sealed(player)
     else => self
   }

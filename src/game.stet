@@ -4,12 +4,16 @@ part game_secrecy, proofs/game
 
 import ./deal { Deal }
 import ./event { Event }
-import ./family { Catch, Chain, Family, Story, has_at_most_five_tellers, produces, retold }
-import ./grandfather { Candidates }
-import ./habit { Length }
-import ./history {
-  is_record_of, last_fish_mentioned, last_fish_used, leads_back_to_catch, unwinds, unwound_tellings,
+import ./family {
+  Catch, Chain, Family, Relative, Story, has_at_most_five_tellers, produces, retold,
 }
+import ./grandfather { Candidates }
+import ./habit { Habit, Length }
+import ./history {
+  is_hunch_on, is_record_of, last_before_hunches, last_fish_mentioned, last_fish_used,
+  leads_back_to_catch, unwinds, unwound_tellings,
+}
+import ./hunch { Hunch }
 import ./name { Name }
 import ./score { Ending, Player, is_fair, is_ranked, lists_each_player, points_earned }
 
@@ -19,6 +23,7 @@ pub type Refusal =
   | not_playing
   | not_your_turn
   | telling_is_over
+  | already_has_hunch
   | too_early_to_bid
   | already_bid
   | bidding_is_over
@@ -86,6 +91,14 @@ pub type Game {
   claim if @phase is :telling {
     every _, player in @players { player.bid is none }
   }
+  // Nobody has two hunches on one relative.
+  claim every at, event in @events {
+    if event is :hunch_made(hunch) {
+      every earlier in 0..at {
+        not is_hunch_on(@events[earlier], hunch.player, hunch.relative)
+      }
+    }
+  }
   // The scoreboard comes only once, when the story has been unwound, and it has every player.
   claim every at, event in @events {
     (event is :ended(_)) == (@phase is :ended(_) and at == @events.size - 1)
@@ -132,11 +145,12 @@ spec fn awaits_a_bid(players: Map<Name, Player>) -> Bool {
   any _, player in players { player.bid is none }
 }
 
-// Whoever has the turn has just been told so, and the bidding is only open if someone has yet to
-// bid.
+// Whoever has the turn has been told so, with nothing since but hunches, and the bidding is only
+// open if someone has yet to bid.
 spec fn Game.waits_rightly(self) -> Bool {
   match @phase {
-    :telling => @events.last() is some(:turn_began(name, _, _)) and @turns.first() == name
+    :telling =>
+      last_before_hunches(@events) is some(:turn_began(name, _, _)) and @turns.first() == name
     :bidding(_) => awaits_a_bid(@players)
     else => true
   }
@@ -246,6 +260,11 @@ pub fn Game.events_seen_by(self, viewer: Name, from: Size = 0) -> List<Event> {
     }
   }
 
+  // Nor does anybody see the habit in another person's hunch.
+  claim every event in result {
+    if event is :hunch_made(hunch) { hunch.player == viewer and @players.has(viewer) }
+  }
+
   claim if @keeps_secrets() {
     every event in result { not gives_secrets_away(event) }
   }
@@ -254,6 +273,9 @@ pub fn Game.events_seen_by(self, viewer: Name, from: Size = 0) -> List<Event> {
   claim result.size == @events.size - from and every at, event in @events[from..] {
     result[at] == event
       or (event is :whispered(player, _) | :bid_placed(player, _) and @owner(viewer) != player)
+      or (event is :hunch_made(hunch)
+        and @owner(viewer) != hunch.player
+        and result[at] == :hunch_sealed(hunch.player, hunch.relative))
   }
 
   player: Name? = if @players.has(viewer) { viewer } else { none }
@@ -302,6 +324,40 @@ pub fn Game.tell(edit self, name: Name, voice: Voice, caught: Catch, chain: Chai
   }
 
   @end_turn()
+}
+
+// Makes a sealed guess at a relative's habit. Nothing judges it until the ending.
+pub fn Game.make_hunch(edit self, name: Name, relative: Relative, habit: Habit) {
+  // A player gets one on each relative, on their own turn or in the bidding until they've bid.
+  claim succeeds
+    == old (@players.has(name)
+      and not @events.any(event => is_hunch_on(event, name, relative))
+      and match @phase {
+        :telling => @turns.first() == name
+        :bidding(_) => @players[name].bid is none
+        else => false
+      })
+
+  // It's recorded as it was made, and changes nothing else: no turn, clock, habit or fish.
+  claim if succeeds {
+    hunch = Hunch { player: name, relative, habit, is_on_turn: @phase is :telling }
+    @events == old @events + [:hunch_made(hunch)]
+      and identical(self, Game { ..old self, events: @events })
+      and not @restarted_clock(old @events.size)
+  } else {
+    identical(self, old self)
+  }
+
+  if not @players.has(name) { fail Refusal.not_playing }
+  match @phase {
+    :telling => if @turns.first() != name { fail Refusal.not_your_turn }
+    :bidding(_) => if @players[name].bid is not none { fail Refusal.already_bid }
+    :unwinding(_, _) | :ended(_) | :abandoned => fail Refusal.bidding_is_over
+  }
+
+  if @has_hunch(name, relative) { fail Refusal.already_has_hunch }
+
+  @events.push(:hunch_made(Hunch { player: name, relative, habit, is_on_turn: @phase is :telling }))
 }
 
 // Places a sealed bid on the true length of Grandfather's fish.
@@ -412,6 +468,12 @@ fn Game.begin_turn(edit self) {
       @events.push(:tale_arrived(story.tale))
     }
   }
+}
+
+fn Game.has_hunch(self, name: Name, relative: Relative) -> Bool {
+  @events.any(
+    event => event is :hunch_made(hunch) and hunch.player == name and hunch.relative == relative
+  )
 }
 
 fn Game.has_every_bid(self) -> Bool { @players.all((_, player) => player.bid is not none) }

@@ -149,6 +149,7 @@ type Person = ann | bob | cy | onlooker
 
 type Move =
   | tell(Person, Voice, caught: Catch, first: Relative, second: Relative)
+  | hunch(Person, Relative, Habit)
   | bid(Person, Catch)
   | leave(Person)
   | time_out
@@ -159,6 +160,7 @@ fn Game.attempt(edit self, move: Move) {
     :tell(person, voice, caught, first, second) => {
       @tell(person.name, voice, caught, Chain.of([first, second]) else return) catch _ {}
     }
+    :hunch(person, relative, habit) => @make_hunch(person.name, relative, habit) catch _ {}
     :bid(person, length) => @bid(person.name, length) catch _ {}
     :leave(person) => @leave(person.name)
     :time_out => @time_out()
@@ -182,12 +184,14 @@ test "whatever players do, the clock is running, and it alone ends the game" (mo
 test "nothing that bob sees before the bids open depends on ann's secrets" (
   moves: List<Move>,
   secret: Catch,
+  secret_habit: Habit,
 ) {
   var game = new_game(["ann", "bob"]), twin = new_game(["ann", "bob"])
   for move in moves {
     game.attempt(move)
     twin.attempt(match move {
       :tell(:ann, :whisper, _, first, second) => :tell(:ann, :whisper, secret, first, second)
+      :hunch(:ann, relative, _) => :hunch(:ann, relative, secret_habit)
       :bid(:ann, _) => :bid(:ann, secret)
       else => move
     })
@@ -195,4 +199,16 @@ test "nothing that bob sees before the bids open depends on ann's secrets" (
     if game.events.any(event => event is :bids_opened(_)) { return }
     expect game.events_seen_by("bob") == twin.events_seen_by("bob")
   }
+}
+
+test "a game goes just as it would have without its hunches" (moves: List<Move>) {
+  var game = new_game(["ann", "bob"]), twin = new_game(["ann", "bob"])
+  for move in moves {
+    game.attempt(move)
+    if move is not :hunch(_, _, _) { twin.attempt(move) }
+  }
+
+  events = game.events.filter(event => event is not :hunch_made(_) | :ended(_))
+  expect events == twin.events.filter(event => event is not :ended(_))
+  expect game.phase == twin.phase and game.players == twin.players
 }

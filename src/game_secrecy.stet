@@ -88,6 +88,7 @@ pub proof fn start_alike(names: [Name], deal: Deal, other: Deal, viewer: Name) {
 // Every way to change a game. Add a case for each new one.
 pub type Change =
   | tell(name: Name, voice: Voice, caught: Catch, chain: Chain)
+  | hunch(name: Name, relative: Relative, habit: Habit)
   | bid(name: Name, length: Length)
   | leave(name: Name)
   | time_out
@@ -100,6 +101,9 @@ pub fn outcome_of(before: Game, change: Change) -> Outcome? {
   match change {
     :tell(name, voice, caught, chain) => {
       game.tell(name, voice, caught, chain) catch refusal { return Outcome { game, refusal } }
+    }
+    :hunch(name, relative, habit) => {
+      game.make_hunch(name, relative, habit) catch refusal { return Outcome { game, refusal } }
     }
     :bid(name, length) => game.bid(name, length) catch refusal { return Outcome { game, refusal } }
     :leave(name) => game.leave(name)
@@ -137,6 +141,7 @@ pub proof fn stay_alike(a: Game, b: Game, one: Change, other: Change, viewer: Na
 
   match one {
     :tell(_, _, _, _) => telling_stays_alike(a, b, one, other, viewer)
+    :hunch(_, _, _) => {}
     :bid(_, _) => bidding_stays_alike(a, b, one, other, viewer)
     :leave(_) => leaving_stays_alike(a, b, one, other, viewer)
     :time_out => timeout_stays_alike(a, b, one, other, viewer)

@@ -1,7 +1,7 @@
 // What a game's events add up to. The claims in game.stet are stated in these terms, so that
 // they're about what players were told, and not only about what the game stores.
 import ./event { Event }
-import ./family { Family, Story, Telling, is_telling_at }
+import ./family { Family, Relative, Story, Telling, is_telling_at }
 import ./habit { Length }
 import ./name { Name }
 import ./score { Player }
@@ -45,6 +45,16 @@ pub spec fn bids_by(events: [Event], name: Name) -> [Length] {
 pub spec fn is_record_of(events: [Event], name: Name, record: Player) -> Bool {
   bids = bids_by(events, name)
   record.shares == share_count(events, name) and bids.size <= 1 and record.bid == bids.first()
+}
+
+pub spec fn is_hunch_on(event: Event, name: Name, relative: Relative) -> Bool {
+  event is :hunch_made(hunch) and hunch.player == name and hunch.relative == relative
+}
+
+// The latest event, apart from any hunches that have been made since.
+pub spec fn last_before_hunches(events: [Event]) -> Event? {
+  last = try events.last()
+  if last is :hunch_made(_) { last_before_hunches(events[..events.size - 1]) } else { last }
 }
 
 // The last fish that the whole table heard of: the latest shared tale, or else the opening fish.

@@ -15,6 +15,8 @@ pub fn narrate(event: Event, viewer: Name) -> Text {
     :shared(player, story) => "{player} shares: {story_line(story)}"
     :whispered(_, story) => "You whisper: {story_line(story)}"
     :overheard(player, chain) => "{player} whispers: ? > {chain_line(chain)} > ?"
+    :hunch_made(hunch) => "Your hunch: {hunch.relative.short_name} {hunch.habit.description}."
+    :hunch_sealed(player, relative) => "{player} has a hunch about {relative.short_name}."
     :turn_missed(player) => "{player} ran out of time, and loses the turn."
     :tale_arrived(tale) => tale_announcement(tale)
     :bid_placed(_, bid) => "You bid {inches(bid)}."
@@ -31,17 +33,24 @@ pub fn narrate(event: Event, viewer: Name) -> Text {
 // the game is waiting for.
 pub fn notes(events: [Event], viewer: Name) -> Text {
   var lines: List<Text> = ["=== Your notes ===", cast()]
-  for at, event in events {
+  var current_turn: Event? = none
+  for event in events {
     is_worth_noting = match event {
       :shared(_, _) | :whispered(_, _) | :overheard(_, _) | :tale_arrived(_) => true
       :bid_placed(_, _) | :bid_sealed(_) | :bids_opened(_) | :unwound(_) => true
-      :turn_began(_, _, _) => at == events.size - 1
-      :began(_, _, _) | :turn_missed(_) | :ended(_) | :abandoned => false
+      :hunch_made(_) | :hunch_sealed(_, _) => true
+      :began(_, _, _) | :turn_began(_, _, _) | :turn_missed(_) | :ended(_) | :abandoned => false
     }
 
     if is_worth_noting { lines.push(narrate(event, viewer)) }
+
+    // A turn lasts until anything but a hunch happens.
+    if event is not :hunch_made(_) | :hunch_sealed(_, _) {
+      current_turn = if event is :turn_began(_, _, _) { event } else { none }
+    }
   }
 
+  if current_turn is some(turn) { lines.push(narrate(turn, viewer)) }
   lines.join("\n")
 }
 

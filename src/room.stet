@@ -143,6 +143,7 @@ pub fn Room.run(edit self, name: Name, command: Command) {
   claim match command {
     :tell(voice, caught, chain) =>
       has_moved(old self, name, :tell(name, voice, caught, chain), self)
+    :hunch(relative, habit) => has_moved(old self, name, :hunch(name, relative, habit), self)
     :bid(length) => has_moved(old self, name, :bid(name, length), self)
     :join(_, _) => has_told(old self, name, words.already_seated, self)
     :start => has_started(old self, name, self)
@@ -151,11 +152,15 @@ pub fn Room.run(edit self, name: Name, command: Command) {
     :notes | :quit => identical(@game, old @game)
   }
 
+  claim if command is :hunch(_, _) { @deadline == old @deadline }
+
   match command {
     :join(_, _) => @tell(name, words.already_seated)
     :start => @start(name)
     :tell(voice, caught, chain) =>
       @make_move(name, (edit game) => game.tell(name, voice, caught, chain))
+    :hunch(relative, habit) =>
+      @make_move(name, (edit game) => game.make_hunch(name, relative, habit))
     :bid(length) => @make_move(name, (edit game) => game.bid(name, length))
     :notes => @show_notes(name)
     :help => @tell(name, words.help())

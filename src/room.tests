@@ -1,6 +1,8 @@
 import random { Rng }
+import tasks
 import ./family { Family, Relative }
 import ./fixtures { sample_deal, twin_deal }
+import ./grandfather { Candidate }
 
 test "a guest who reads nothing is cut off, and the others aren't" {
   var room = Room()
@@ -283,4 +285,125 @@ test "each start draws its own habits and order of play, and leaves nobody out" 
 
   expect places.size == 6 * 6
   expect families.size >= 280  // There are 30,240, so about one or two come up twice.
+}
+
+// Ada doubles, Bert adds 5 and Cora tops the last fish. Only 17 grows into Grandfather's tale.
+const hunch_deal = Deal {
+  family: Family {
+    habits: [:doubles, :adds_five, :tops_last_fish, :adds_a_foot, :adds_last_digit],
+  },
+  first_fish: 20,
+  candidates: [Candidate { caught: 17, chain: [:ada, :bert, :doug] }],
+}
+
+// The players go in the order given, and Zed watches. Everyone has been sent the opening.
+fn room_for_hunches(players: [Name] = ["ann", "bob"]) -> Room {
+  var room = Room()
+  for name in players + ["zed"] { room.join(name) }
+  room.begin(players, hunch_deal)
+  _ = room.take_all()
+  room
+}
+
+// Answers a line as a connection does.
+fn Room.enter(edit self, name: Name, line: Str) {
+  given = command.parse(line) catch mistake { return @tell(name, words.explain_mistake(mistake)) }
+  @run(name, given else panic("the line isn't blank"))
+}
+
+// Returns what each guest has been sent since this was last called, in the order of their seats.
+fn Room.take_all(edit self) -> List<Text> { @guests.keys().map(name => @take_output(name).text) }
+
+fn Room.notes_of(edit self, name: Name) -> Text {
+  _ = @take_output(name)
+  @enter(name, "notes")
+  @take_output(name).text
+}
+
+fn Room.skip_to_bidding(edit self) {
+  while not @notes_of("zed").contains("Grandfather's tale") { @time_out() }
+}
+
+test "only its maker hears a hunch's habit, and notes list it among the clues, before the prompt" {
+  var room = room_for_hunches()
+  prompt = ">> Your turn" + (room.notes_of("ann").cut_text(">> Your turn").1 else "")
+  (own, sealed) = ("Your hunch: Ada doubles it.\n", "ann has a hunch about Ada.\n")
+  room.enter("ann", "HUNCH a double")
+  expect room.take_all() == [own, sealed, sealed]
+  expect room.notes_of("ann").ends_with("mentioned\n{own}{prompt}")
+  for other in ["bob", "zed"] {
+    expect room.notes_of(other).ends_with("mentioned\n{sealed}It's ann's turn.\n")
+  }
+
+  room.enter("ann", "whisper 1 a b")
+  room.enter("bob", "hunch e top")
+  clues = "{sealed}ann whispers: ? > Ada > Bert > ?\nbob has a hunch about Edie.\n"
+  expect room.notes_of("zed").ends_with("mentioned\n{clues}It's bob's turn.\n")
+
+  // Taking the name of a player who has left doesn't bring their hunches with it.
+  room.leave("ann")
+  room.join("ann")
+  expect room.notes_of("ann").ends_with("mentioned\n{clues}It's bob's turn.\n")
+
+  room.skip_to_bidding()
+  room.enter("bob", "hunch ada five")
+  expect room.notes_of("bob").ends_with("bid 17\nYour hunch: Ada adds 5.\n")
+}
+
+test "a hunch moves neither a turn's deadline nor the bidding's" {
+  (is_bidding, limit, news) = each((false, 2m, "ann ran out of time"), (true, 3m, "The bids:"))
+  var room = room_for_hunches()
+  if is_bidding { room.skip_to_bidding() }
+  _ = tasks.sleep(limit - 1s)
+  room.enter("ann", "hunch ada double")
+  room.check_clock()
+  expect room.take_output("ann").text.ends_with("Your hunch: Ada doubles it.\n")
+  _ = tasks.sleep(1s)
+  room.check_clock()
+  expect room.take_output("ann").text.starts_with(news)
+}
+
+// Only this guest hears anything of the line, and it changes nothing.
+fn Room.expect_refusal(edit self, name: Name, line: Str, reply: Str) {
+  _ = @take_all()
+  before = copy self
+  @enter(name, line)
+  expect @take_output(name).text == "{reply}\n"
+  expect self == before
+}
+
+test "any other hunch is refused with a reason, costs nothing, and is heard by nobody else" {
+  repeated = "! You already have a hunch about that relative."
+  usage = "! Name one relative and one habit, as in: hunch ada double"
+  habits = "! The habits are double, half, five, foot, digit, odd, tens, dozens, minimum, top."
+  var room = room_for_hunches()
+  room.enter("ann", "hunch ada double")
+  room.expect_refusal("ann", "hunch ada five", repeated)
+  room.expect_refusal("ann", "hunch ada double", repeated)
+  room.expect_refusal("ann", "hunch bert", usage)
+  room.expect_refusal("ann", "hunch bert dou", habits)
+  room.expect_refusal("ann", "hunch zed five", "! The relatives are Ada, Bert, Cora, Doug, Edie.")
+  room.expect_refusal("ann", "hunch bert five top", usage)
+  room.expect_refusal("bob", "hunch bert five", "! It isn't your turn.")
+  room.expect_refusal("zed", "hunch bert five", "! You're only watching this game.")
+  if each(false, true) {
+    room.enter("ann", "hunch bert double")
+    expect room.take_output("ann").text == "Your hunch: Bert doubles it.\n"
+  }
+
+  room.skip_to_bidding()
+  room.expect_refusal("ann", "hunch ada five", repeated)
+  room.expect_refusal("zed", "hunch bert five", "! You're only watching this game.")
+  room.enter("ann", "bid 17")
+  room.expect_refusal("ann", "hunch bert five", "! You've already bid.")
+  room.time_out()
+  while room.game is not none {
+    for name in ["ann", "bob"] {
+      room.expect_refusal(name, "hunch bert five", "! The bidding is over.")
+    }
+
+    room.time_out()
+  }
+
+  room.expect_refusal("ann", "hunch bert five", "! No game is under way. Type: start")
 }

@@ -3,6 +3,7 @@ import ./command { Mistake }
 import ./family { Relative, max_catch, min_tellers }
 import ./game { Refusal }
 import ./grandfather { close_margin }
+import ./habit { Habit }
 import ./name { Name, max_name_size }
 import ./room { JoinRefusal, max_guests }
 import ./score { points_for, points_for_share }
@@ -58,6 +59,8 @@ pub fn explain_mistake(mistake: Mistake) -> Text {
     :bad_catch => "! Begin with a catch of 1 to {max_catch} inches, as in: share 17 ada bert"
     :bad_relative => "! The relatives are {Relative.all.map(each => each.short_name).join(", ")}."
     :bad_chain => "! Name {min_tellers} or more relatives, each just once, as in: share 17 ada bert"
+    :bad_hunch => "! Name one relative and one habit, as in: hunch ada double"
+    :bad_habit => "! The habits are {Habit.all.map(each => each.word).join(", ")}."
     :bad_bid => "! Bid a whole number of inches, as in: bid 17"
     :line_too_long => "! That line is too long."
   }
@@ -75,6 +78,7 @@ pub fn explain_refusal(refusal: Refusal) -> Text {
     :not_playing => "! You're only watching this game."
     :not_your_turn => "! It isn't your turn."
     :telling_is_over => "! It's too late for that. Grandfather's fish has arrived."
+    :already_has_hunch => "! You already have a hunch about that relative."
     :too_early_to_bid => "! Grandfather's fish hasn't arrived yet."
     :already_bid => "! You've already bid."
     :bidding_is_over => "! The bidding is over."
