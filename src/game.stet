@@ -10,12 +10,14 @@ import ./family {
 import ./grandfather { Candidates }
 import ./habit { Habit, Length }
 import ./history {
-  is_hunch_on, is_record_of, last_before_hunches, last_fish_mentioned, last_fish_used,
+  hunches_by, is_hunch_on, is_record_of, last_before_hunches, last_fish_mentioned, last_fish_used,
   leads_back_to_catch, unwinds, unwound_tellings,
 }
-import ./hunch { Hunch }
+import ./hunch { Hunch, is_judged_rightly, lists_each_hunch, pays_first_once }
 import ./name { Name }
-import ./score { Ending, Player, is_fair, is_ranked, lists_each_player, points_earned }
+import ./score {
+  Ending, Player, counts_own_hunches, is_fair, is_ranked, lists_each_player, points_earned,
+}
 
 pub type Voice = whisper | share
 
@@ -106,6 +108,11 @@ pub type Game {
   claim if @phase is :ended(_) {
     @events.last() is some(:ended(ending)) and lists_each_player(ending.scores, @players)
   }
+  // It has every hunch of theirs, in the order made, and none of a player who left.
+  claim if @phase is :ended(_) {
+    @events.last() is some(:ended(ending))
+      and lists_each_hunch(ending.hunches, hunches_by(@events, @players))
+  }
   // Only players have turns, so the game never waits for someone who has left or has already moved.
   // The helpers that are let off run partway through a move.
   claim every name in @turns { @players.has(name) }
@@ -184,10 +191,16 @@ spec fn is_true_of(family: Family, event: Event) -> Bool {
     :shared(_, story) | :whispered(_, story) => produces(family, story.caught, story.tale)
     :unwound(telling) => telling.habit == family.habit_of(telling.teller)
     :ended(ending) => {
-      ending.family == family and is_ranked(ending.scores) and every score in ending.scores {
-        is_fair(family, ending.story, score)
-          and score.points == points_earned(family, ending.story, score.player)
-      }
+      ending.family == family
+        and is_judged_rightly(family, ending.hunches)
+        and pays_first_once(ending.hunches)
+        and is_ranked(ending.scores)
+        and every score in ending.scores {
+          is_fair(family, ending.story, score)
+            and counts_own_hunches(score, ending.hunches)
+            and score.points
+              == points_earned(family, ending.story, score.player) + score.hunch_points
+        }
     }
     else => true
   }
@@ -410,7 +423,7 @@ pub fn Game.time_out(edit self) {
     }
     :bidding(story) => @open_bids(story)
     :unwinding(story, 0) => {
-      @events.push(:ended(Ending(@family, story, @players)))
+      @events.push(:ended(Ending(@family, story, @players, @standing_hunches())))
       @phase = :ended(story)
     }
     :unwinding(story, left) => {
@@ -421,7 +434,8 @@ pub fn Game.time_out(edit self) {
   }
 }
 
-// Takes a player out of the game, with their turns and points. It does nothing for an onlooker.
+// Takes a player out of the game, with their turns, hunches and points. It does nothing for an
+// onlooker.
 pub fn Game.leave(edit self, name: Name) {
   claim if old (@is_over() or not @players.has(name)) {
     identical(self, old self)
@@ -474,6 +488,18 @@ fn Game.has_hunch(self, name: Name, relative: Relative) -> Bool {
   @events.any(
     event => event is :hunch_made(hunch) and hunch.player == name and hunch.relative == relative
   )
+}
+
+// Whoever has left has taken their hunches with them.
+fn Game.standing_hunches(self) -> List<Hunch> {
+  claim result == hunches_by(@events, @players)
+
+  var hunches = List<Hunch>()
+  for event in @events {
+    if event is :hunch_made(hunch) and @players.has(hunch.player) { hunches.push(hunch) }
+  }
+
+  hunches
 }
 
 fn Game.has_every_bid(self) -> Bool { @players.all((_, player) => player.bid is not none) }

@@ -3,6 +3,7 @@
 import ./event { Event }
 import ./family { Family, Relative, Story, Telling, is_telling_at }
 import ./habit { Length }
+import ./hunch { Hunch }
 import ./name { Name }
 import ./score { Player }
 
@@ -49,6 +50,13 @@ pub spec fn is_record_of(events: [Event], name: Name, record: Player) -> Bool {
 
 pub spec fn is_hunch_on(event: Event, name: Name, relative: Relative) -> Bool {
   event is :hunch_made(hunch) and hunch.player == name and hunch.relative == relative
+}
+
+// The hunches of those who are still playing, in the order made.
+pub spec fn hunches_by(events: [Event], players: Map<Name, Player>) -> [Hunch] {
+  last = events.last() else return []
+  earlier = hunches_by(events[..events.size - 1], players)
+  if last is :hunch_made(hunch) and players.has(hunch.player) { earlier + [hunch] } else { earlier }
 }
 
 // The latest event, apart from any hunches that have been made since.

@@ -2,6 +2,7 @@
 import ./event { Event, time_for_bids, time_for_turn }
 import ./family { Chain, Relative, Story, Tale, Telling, max_catch, min_tellers }
 import ./habit { Habit, Length }
+import ./hunch { JudgedHunch }
 import ./name { Name }
 import ./score { Ending, Score, points_for, points_for_share }
 
@@ -117,11 +118,23 @@ fn closing(ending: Ending) -> Text {
 
     === The family's habits ===
     {habits.join("\n")}
-
+    {hunches_section(ending.hunches)}
     === Scores ===
     {ending.scores.map(score_line).join("\n")}
     {winners_line(ending.winners())}
     """
+}
+
+// This takes the place of a blank line, so it has one on either side.
+fn hunches_section(hunches: [JudgedHunch]) -> Text {
+  if hunches.is_empty() { return "" }
+  "\n=== Hunches ===\n{hunches.map(hunch_line).join("\n")}\n"
+}
+
+fn hunch_line(judged: JudgedHunch) -> Text {
+  JudgedHunch { hunch, merit } = judged
+  guess = "{hunch.relative.short_name} {hunch.habit.word}"
+  "  {hunch.player}: {guess}, {merit.name} ({signed(merit.points)})"
 }
 
 // Lists the right catches, and any right bid that's longer than a catch can be, shortest first.
@@ -141,8 +154,18 @@ fn score_line(score: Score) -> Text {
     "no bid"
   }
 
-  shares = score.player.shares
-  "{"{score.points}".pad_start(4)}  {score.name}: {bid}; shared {shares} (+{shares * points_for_share})"
+  shares = "shared {score.player.shares} (+{score.player.shares * points_for_share})"
+  hunches = if score.hunch_count == 0 {
+    ""
+  } else {
+    "; hunches {score.hunch_count} ({signed(score.hunch_points)})"
+  }
+
+  "{"{score.points}".pad_start(4)}  {score.name}: {bid}; {shares}{hunches}"
+}
+
+fn signed(points: Int) -> Text {
+  if points < 0 { "{points}" } else { "+{points}" }
 }
 
 fn winners_line(winners: [Name]) -> Text {

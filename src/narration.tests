@@ -38,7 +38,7 @@ test "the scoreboard shows each player's own bid and shares" {
     ("cy", Player { bid: 16 }),
     ("di", Player { shares: 2, bid: 12 }),
   ])
-  expect narrate(:ended(Ending(sample_family, story, players)), "ann") == """
+  expect narrate(:ended(Ending(sample_family, story, players, [])), "ann") == """
     Grandfather really caught 12 inches.
     No other catch grows into that tale.
 
@@ -62,7 +62,7 @@ test "the ending counts a right bid that's longer than any catch" {
   // Edie adds the last digit, so she makes 62 of both 56 and 61.
   story = sample_family.tell(56, [:edie, :doug], 20)
   players = Map<Name, Player>.of_pairs([("ann", Player { bid: 61 })])
-  text = narrate(:ended(Ending(sample_family, story, players)), "ann")
+  text = narrate(:ended(Ending(sample_family, story, players, [])), "ann")
   expect text.contains("ann: bid 61, right (+10)")
   expect text.lines()[1] == "These grow into the same tale, and count too: 61."
 }
@@ -86,6 +86,6 @@ test "the ending names each catch and each bid that grows into the tale, and no 
     if grows and (length <= 60 or bids.has(length)) { right.push(length) }
   }
 
-  text = narrate(:ended(Ending(family, story, players)), "ann").cut_text("===").0
+  text = narrate(:ended(Ending(family, story, players, [])), "ann").cut_text("===").0
   expect numbers_in(text) == [story.caught] + right.filter(length => length != story.caught)
 }

@@ -2,6 +2,7 @@
 import ./family { Catch, Family, Story, produces }
 import ./grandfather { Verdict }
 import ./habit { Length }
+import ./hunch { Hunch, JudgedHunch, is_judged_rightly, lists_each_hunch, pays_first_once }
 import ./name { Name }
 
 // Sharing on every turn earns less than one right bid.
@@ -16,19 +17,33 @@ pub table points_for(verdict: Verdict) -> Int {
 // What a player has done that can earn points.
 pub data Player { shares: Size = 0, bid: Length? = none }
 
-pub data Score { name: Name, player: Player, verdict: Verdict, points: Int }
+pub data Score {
+  name: Name,
+  player: Player,
+  verdict: Verdict,
+  hunch_count: Size,
+  hunch_points: Int,
+  points: Int,
+}
 
-// All that's revealed when a game ends. The highest score comes first.
-pub data Ending { family: Family, story: Story, right_catches: List<Catch>, scores: List<Score> }
+// All that's revealed when a game ends. The hunches are in the order made, and the highest score
+// comes first.
+pub data Ending {
+  family: Family,
+  story: Story,
+  right_catches: List<Catch>,
+  hunches: List<JudgedHunch>,
+  scores: List<Score>,
+}
 
 // A player is paid for a right bid exactly when it would produce the tale.
 pub spec fn is_fair(family: Family, story: Story, score: Score) -> Bool {
   is_right = score.player.bid is some(bid) and produces(family, bid, story.tale)
-  for_bid = score.points - 2 * score.player.shares
+  for_bid = score.points - 2 * score.player.shares - score.hunch_points
   (score.verdict is :right) == is_right and if is_right { for_bid == 10 } else { 0 <= for_bid < 10 }
 }
 
-// The points, as README.md gives them.
+// The points for a bid and shares, as README.md gives them.
 pub spec fn points_earned(family: Family, story: Story, player: Player) -> Int {
   for_bid = match player.bid {
     some(bid) if produces(family, bid, story.tale) => 10
@@ -37,6 +52,18 @@ pub spec fn points_earned(family: Family, story: Story, player: Player) -> Int {
   }
 
   2 * player.shares + for_bid
+}
+
+// The score counts all of this player's hunches and nobody else's, at the points that README.md
+// gives.
+pub spec fn counts_own_hunches(score: Score, hunches: [JudgedHunch]) -> Bool {
+  own = hunches.filter(each => each.hunch.player == score.name)
+  score.hunch_count == own.size
+    and score.hunch_points == own.sum(each => match each.merit {
+      :first => 3
+      :right => 1
+      :wrong => -2
+    })
 }
 
 // Each player has one line, which holds their own bid and shares, and nobody else has any.
@@ -54,22 +81,48 @@ pub spec fn is_ranked(scores: [Score]) -> Bool {
   }
 }
 
-pub fn Ending.new(family: Family, story: Story, players: Map<Name, Player>) -> Ending {
+// The hunches are those of these players, in the order made.
+pub fn Ending.new(
+  family: Family,
+  story: Story,
+  players: Map<Name, Player>,
+  hunches: [Hunch],
+) -> Ending {
   claim result.family == family and result.story == story
   claim every score in result.scores { is_fair(family, story, score) }
-  claim every score in result.scores { score.points == points_earned(family, story, score.player) }
+  claim every score in result.scores {
+    counts_own_hunches(score, result.hunches)
+      and score.points == points_earned(family, story, score.player) + score.hunch_points
+  }
+
+  claim lists_each_hunch(result.hunches, hunches)
+  claim is_judged_rightly(family, result.hunches) and pays_first_once(result.hunches)
   claim lists_each_player(result.scores, players) and is_ranked(result.scores)
   claim every caught: Catch {
     result.right_catches.has(caught) == produces(family, caught, story.tale)
   }
 
-  var scores = players.map((name, player) => score_player(family, story, name, player))
+  judged = hunch.judge(family, hunches)
+  var scores = players.map((name, player) => score_player(family, story, name, player, judged))
   scores.sort_by(score => -score.points)
-  Ending { family, story, right_catches: grandfather.right_catches(family, story.tale), scores }
+  Ending {
+    family,
+    story,
+    right_catches: grandfather.right_catches(family, story.tale),
+    hunches: judged,
+    scores,
+  }
 }
 
-fn score_player(family: Family, story: Story, name: Name, player: Player) -> Score {
-  claim is_fair(family, story, result) and result.points == points_earned(family, story, player)
+fn score_player(
+  family: Family,
+  story: Story,
+  name: Name,
+  player: Player,
+  hunches: [JudgedHunch],
+) -> Score {
+  claim is_fair(family, story, result) and counts_own_hunches(result, hunches)
+  claim result.points == points_earned(family, story, player) + result.hunch_points
   claim result.name == name and result.player == player
 
   verdict: Verdict = if player.bid is some(bid) {
@@ -78,14 +131,17 @@ fn score_player(family: Family, story: Story, name: Name, player: Player) -> Sco
     :wrong
   }
 
-  Score { name, player, verdict, points: player.shares * points_for_share + points_for(verdict) }
+  own = hunches.filter(each => each.hunch.player == name)
+  hunch_points = own.sum(each => each.merit.points)
+  points = player.shares * points_for_share + points_for(verdict) + hunch_points
+  Score { name, player, verdict, hunch_count: own.size, hunch_points, points }
 }
 
 spec fn is_winning(scores: [Score], score: Score) -> Bool {
   score.points > 0 and every rival in scores { rival.points <= score.points }
 }
 
-// Everyone with the highest score wins, unless that's 0.
+// Everyone with the highest score wins, if that's above 0.
 pub fn Ending.winners(self) -> List<Name> {
   claim if is_ranked(@scores) {
     every name: Name {

@@ -4,7 +4,7 @@ import ./fixtures { sample_family }
 const sample_story = sample_family.tell(12, [:ada, :bert, :doug], 20)
 
 fn ending_for(players: [(Name, Player)]) -> Ending {
-  Ending(sample_family, sample_story, Map.of_pairs(players))
+  Ending(sample_family, sample_story, Map.of_pairs(players), [])
 }
 
 test "a share earns 2, a close bid 4 and a right bid 10" {
