@@ -461,6 +461,21 @@ test "help works before and after sitting down" {
   })
 }
 
+test "both prompts show a hunch, and help says when one is allowed and what it earns" {
+  with_server(() => {
+    (first, _) = start_for_two()
+    expect send(first, "notes\n").contains("Stake points on it first, as in: hunch ada double\n")
+    help = send(first, "help\n").words().list().join(" ")
+    expect help.contains("on your turn or in the bidding until you've bid: +3 for the first right")
+    expect help.contains("+1 for any other right one, -2 for a wrong one")
+  })
+
+  with_server(() => {
+    (first, _) = play_to_the_bidding()
+    expect send(first, "notes\n").contains("hunches before bidding, as in: hunch ada double\n")
+  })
+}
+
 test "help ends by saying which tales Grandfather avoids, with or without a seat" {
   last_line = "\nGrandfather avoids tales that too many catches would grow into.\n"
   with_server(() => {

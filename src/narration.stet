@@ -76,6 +76,7 @@ fn cast() -> Text {
 fn turn_prompt(turns_left: Int, last_fish: Length) -> Text {
   """
     >> Your turn ({turns_left} left, {minutes(time_for_turn)} each). The last fish mentioned was {inches(last_fish)}.
+       Worked out a habit? Stake points on it first, as in: hunch ada double
        Send a catch of 1 to {max_catch} inches through {min_tellers} or more relatives:
        whisper 17 ada bert (only you hear it), or share 17 ada bert (+{points_for_share} points)
     """
@@ -88,6 +89,7 @@ fn tale_announcement(tale: Tale) -> Text {
     Word comes up from the lake: it was THIS big. {inches(tale.length)}!
     Grandfather's tale: ? > {chain_line(tale.chain)} > {tale.length} (last fish: {tale.last_fish})
     >> What did he really catch (1 to {max_catch})?
+       Make any hunches before bidding, as in: hunch ada double
        Players have {minutes(time_for_bids)} for one sealed bid, as in: bid 17
     """
 }

@@ -4,6 +4,7 @@ import ./family { Relative, max_catch, min_tellers }
 import ./game { Refusal }
 import ./grandfather { close_margin }
 import ./habit { Habit }
+import ./hunch { Merit }
 import ./name { Name, max_name_size }
 import ./room { JoinRefusal, max_guests }
 import ./score { points_for, points_for_share }
@@ -35,6 +36,10 @@ pub fn help() -> Text {
       start                 begin a game for everyone at the table
       whisper 17 ada bert   Ada hears 17 and tells Bert; only you hear the result
       share 17 ada bert     the same, but all hear it (+{points_for_share}); initials will do
+      hunch ada double      a sealed guess at Ada's habit, one for each relative,
+                            on your turn or in the bidding until you've bid:
+                            +{Merit.first.points} for the first right one on her, if made on a turn,
+                            +{Merit.right.points} for any other right one, {Merit.wrong.points} for a wrong one
       bid 17                +{points_for(:right)} if 17 would grow into Grandfather's tale,
                             or else +{points_for(:close)} if it's within {close_margin} of his catch
       notes                 the possible habits, and every clue that you've heard
