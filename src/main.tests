@@ -4,6 +4,7 @@ import clock { FakeRandom }
 import random
 import tasks
 import server/scenarios { checkpoint, close, send_sigterm, wait, write_bytes, write_bytes_until }
+import ./habit { Habit }
 import ./words
 
 with scenarios
@@ -358,11 +359,35 @@ test "bids that are sent at once are all counted, and opened once" {
   })
 }
 
+test "hunches that race each other and the last bid are scored in the order that was heard" {
+  with_server(() => {
+    (first, second) = play_to_the_bidding()
+    players = [first, second]
+    lines = "hunch ada double\nhunch ada five\nhunch bert five\nbid 17\nhunch cora top\n"
+    replies = simulate(only: [], () => tasks.map_index(2, i => send(players[i], lines)))
+    wait(10s)
+    for i, player in players {
+      text = replies[i] + receive(player)
+      heard = text.lines().filter_map(line => maker_of_hunch(line, player))
+      listed = text.cut_text("=== Hunches ===\n").1?.cut_text("\n\n").0.lines()
+      expect heard.size == 4 and text.count("\n! ") == 2
+      expect listed?.map(line => Text(line.trim().cut(':').0)) == heard
+    }
+  })
+}
+
+fn maker_of_hunch(line: Str, listener: Str) -> Text? {
+  if line.starts_with("Your hunch: ") { return listener }
+  (maker, relative) = line.cut_text(" has a hunch about ")
+  if relative is none { none } else { maker }
+}
+
 test "a turn lasts two minutes, whatever else is typed or whoever comes and goes" {
   with_server(() => {
     (first, second) = start_for_two()
     wait(100s)
     _ = send(first, "share 99 a b\n")
+    expect send(first, "HUNCH a double\n") == "Your hunch: Ada doubles it.\n"
     _ = send(second, "share 9 a b\n")
     _ = send("cy", "join porch cy\nquit\n")
     wait(15s)
@@ -531,4 +556,32 @@ test "what other connections are sent doesn't depend on a whisper or a sealed bi
   expect others.contains("whispers: ? > Ada > Bert > Cora > ?") and others.contains(" has bid.")
   expect own.contains("You whisper: 3 > ") and own.contains("You bid 11 inches.")
   expect twin_own.contains("You whisper: 58 > ") and twin_own.contains("You bid 1001 inches.")
+}
+
+// Plays up to the last bid of a game in which the first player has this hunch about Ada. Returns
+// what was sent to that player, and to the second player and a watcher.
+fn transcripts_with_hunch(habit: Habit) -> (Text, Text) {
+  var own = "", others = ""
+  with_same_deals(() => {
+    (first, second) = start_for_two()
+    seat("porch", ["cy"])
+    for line in ["hunch ada {habit.word}"] + List.filled(4, "share 17 ada bert") + ["bid 17"] {
+      own.add(send(first, "{line}\nhunch ada five\nnotes\n"))
+      for other in [second, "cy"] {
+        others.add(send(other, "hunch ada double\nwhisper 9 doug ada\nnotes\n"))
+      }
+    }
+  })
+
+  (own, others)
+}
+
+// One of the ten is right.
+test "until the bidding closes, a hunch's habit changes nothing but its own words to its maker" {
+  (own, others) = transcripts_with_hunch(:doubles)
+  expect own.contains("Your hunch: Ada doubles it.") and others.contains(" has bid.")
+  for habit in Habit.all {
+    reworded = own.replace("Your hunch: Ada doubles it.", "Your hunch: Ada {habit.description}.")
+    expect transcripts_with_hunch(habit) == (reworded, others)
+  }
 }

@@ -3,6 +3,7 @@ import tasks
 import ./family { Family, Relative }
 import ./fixtures { sample_deal, twin_deal }
 import ./grandfather { Candidate }
+import ./habit { Habit }
 
 test "a guest who reads nothing is cut off, and the others aren't" {
   var room = Room()
@@ -138,17 +139,17 @@ test "someone who takes the name of a dozer who has left isn't sent home in thei
 
 // Two tables at which the same things happen, apart from Ann's secrets and perhaps the deal. Zed
 // only watches. If Ann leaves, someone else sits down under her name.
-type Twins { left: Room, right: Room, twin: Deal, bids_differ: Bool, has_ann_left: Bool = false }
+type Twins { left: Room, right: Room, twin: Deal, guesses_differ: Bool, has_ann_left: Bool = false }
 
 const everyone: List<Name> = ["ann", "bob", "cy", "zed"]
 
-fn Twins.new(twin: Deal, bids_differ: Bool) -> Twins {
+fn Twins.new(twin: Deal, guesses_differ: Bool) -> Twins {
   var left = Room()
   for name in everyone { left.join(name) }
   var right = copy left
   left.begin(["ann", "bob", "cy"], sample_deal)
   right.begin(["ann", "bob", "cy"], twin)
-  Twins { left, right, twin, bids_differ }
+  Twins { left, right, twin, guesses_differ }
 }
 
 fn Twins.both<E>(edit self, change: fn(edit Room) fails E) {
@@ -180,7 +181,10 @@ fn Twins.tell(edit self, name: Name, edit rng: Rng) {
 }
 
 fn Room.is_turn_of(self, name: Name) -> Bool {
-  @game?.events_seen_by(name).last() is some(:turn_began(player, _, _)) and player == name
+  game = @game else return false
+  events =
+    game.events_seen_by(name).filter(event => event is not :hunch_made(_) | :hunch_sealed(_, _))
+  events.last() is some(:turn_began(player, _, _)) and player == name
 }
 
 fn Room.last_fish(self) -> Int {
@@ -197,13 +201,25 @@ fn Room.last_fish(self) -> Int {
 fn Twins.bid(edit self, name: Name, edit rng: Rng) {
   (bid, other) = (rng.between(1, 20), rng.between(1, 70))
   @left.run(name, :bid(bid))
-  @right.run(name, :bid(if @bids_differ and @has_secrets(name) { other } else { bid }))
+  @right.run(name, :bid(if @guesses_differ and @has_secrets(name) { other } else { bid }))
+}
+
+// Half of the hunches are right at the left table, and so wrong at one with the twin deal.
+fn Twins.make_hunch(edit self, name: Name, edit rng: Rng) {
+  relative = Relative.all[rng.below(5)]
+  (drawn, other) = (Habit.all[rng.below(10)], Habit.all[rng.below(10)])
+  habit = if rng.below(2) == 0 { sample_deal.family.habit_of(relative) } else { drawn }
+  @left.run(name, :hunch(relative, habit))
+  @right.run(
+    name,
+    :hunch(relative, if @guesses_differ and @has_secrets(name) { other } else { habit }),
+  )
 }
 
 // Moves are made in turn and out of it, so every refusal comes up. Bob stays to the end.
 fn Twins.take_step(edit self, edit rng: Rng) {
   name = everyone[rng.below(everyone.size)]
-  match rng.below(40) {
+  match rng.below(50) {
     0 if name != "bob" => {
       @both((edit room) => room.leave(name))
       @both((edit room) => room.join(name))
@@ -215,6 +231,7 @@ fn Twins.take_step(edit self, edit rng: Rng) {
     5 => @both((edit room) => room.run(name, :help))
     6..=12 => @both((edit room) => room.run(name, :notes))
     13..=22 => @bid(name, edit rng)
+    23..=32 => @make_hunch(name, edit rng)
     else => @tell(name, edit rng)
   }
 }
@@ -233,7 +250,7 @@ fn Twins.take_texts(edit self) -> List<(Text, Text)> {
 test "until the bids open, no text depends on a habit, the real catch or another's secrets" (
   seed: u64,
 ) {
-  var rng = random.new(seed), twins = Twins(twin_deal, bids_differ: true)
+  var rng = random.new(seed), twins = Twins(twin_deal, guesses_differ: true)
   loop {
     texts = twins.take_texts()
     for (left, right) in texts {
@@ -246,7 +263,7 @@ test "until the bids open, no text depends on a habit, the real catch or another
 }
 
 test "no text depends on another's whisper, even when all else is revealed" (seed: u64) {
-  var rng = random.new(seed), twins = Twins(sample_deal, bids_differ: false)
+  var rng = random.new(seed), twins = Twins(sample_deal, guesses_differ: false)
   while twins.left.game is not none {
     twins.take_step(edit rng)
     for (left, right) in twins.take_texts() { expect left == right }

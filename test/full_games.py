@@ -26,14 +26,27 @@ HABITS = {
     "makes it at least two feet, which is 24": lambda n, last: max(n, 24),
     "makes it at least 1 more than the last fish mentioned": lambda n, last: max(n, last + 1),
 }
+WORDS = dict(zip(HABITS, "double half five foot digit odd tens dozens minimum top".split()))
 TALE = r" > (.+) > (\d+) \(last fish: (\d+)\)"
 
 
-async def play(table, name, table_size):
-    """Plays one game at random. Returns all that was heard, the tellings asked for and the bid."""
+async def play(table, name, table_size, guesses):
+    """Plays one game at random. Returns all that was heard, the tellings asked for and the bid.
+
+    Each hunch's word goes in the table's `guesses`, by player and relative.
+    """
     reader, writer = await asyncio.open_connection("127.0.0.1", PORT)
     writer.write(f"join {table} {name}\r\n".encode())
     heard, tellings, bid = "", [], random.randint(1, 65)
+    unguessed = random.sample(RELATIVES, 5 if table_size == 6 else random.randint(0, 5))
+
+    def make_hunches(count):
+        for relative in unguessed[:count]:
+            # With few words to choose from, players are often right about the same relative.
+            guesses[name, relative] = random.choice(["double", "top"])
+            writer.write(f"hunch {relative} {guesses[name, relative]}\n".encode())
+        del unguessed[:count]
+
     while not ("=== Scores ===" in heard and heard.endswith("type: start\n")):
         line = (await reader.readline()).decode()
         assert line and not line.startswith("!"), heard + line
@@ -41,17 +54,43 @@ async def play(table, name, table_size):
         if "At the table: " in line and line.count(",") == table_size:  # The last to come starts.
             writer.write(b"start\n")
         elif line.startswith(">> Your turn"):
+            make_hunches(random.randint(0, 2))
             voice, caught = random.choice(["whisper", "share"]), random.randint(1, 60)
             chain = random.sample(RELATIVES, random.randint(2, 5))
             tellings.append((voice, caught, chain))
             writer.write(f"{voice} {caught} {' '.join(chain)}\n".encode())
         elif line.startswith(">> What did he really catch"):
+            make_hunches(5)
             writer.write(f"bid {bid}\n".encode())
     writer.close()
     return heard, tellings, bid
 
 
-def check(name, heard, tellings, bid):
+def check_hunches(name, heard, habits, guesses):
+    """Checks the ending's list of hunches, and returns the points for each of this player's."""
+    lines, own, paid_first, made = [], [], set(), []
+    for match in re.finditer(r"Your hunch: (\w+) (.+)\.|(\w+) has a hunch about (\w+)\.", heard):
+        who, relative = match[3] or name, match[1] or match[4]
+        word = guesses[who, relative]
+        assert who != name or WORDS[match[2]] == word, heard
+        if word != WORDS[habits[relative]]:
+            merit, points = "wrong", -2
+        elif relative in paid_first or match.start() > heard.index("=== Grandfather's fish"):
+            merit, points = "right", 1
+        else:
+            merit, points = "first", 3
+            paid_first.add(relative)
+        made.append((who, relative))
+        lines.append(f"  {who}: {relative} {word}, {merit} ({points:+})\n")
+        if who == name:
+            own.append(points)
+    assert sorted(made) == sorted(guesses), heard
+    section = f"\n=== Hunches ===\n{''.join(lines)}" if lines else ""
+    assert f"Edie {habits['Edie']}.\n{section}\n=== Scores ===" in heard, heard
+    return own
+
+
+def check(name, guesses, heard, tellings, bid):
     revealed = heard.split("=== The family's habits ===")[1]
     habits = {who: re.search(rf"{who} (.+)\.\n", revealed)[1] for who in RELATIVES}
 
@@ -89,8 +128,14 @@ def check(name, heard, tellings, bid):
     assert sorted(map(int, listed)) == right, heard
 
     for_bid = 10 if retell(bid, chain, last_fish) == tale else 4 if abs(bid - caught) <= 3 else 0
-    points = for_bid + 2 * sum(voice == "share" for voice, _, _ in tellings)
-    assert f" {points}  {name}: bid {bid}," in heard, heard
+    shares = sum(voice == "share" for voice, _, _ in tellings)
+    hunches = check_hunches(name, heard, habits, guesses)
+    points = for_bid + 2 * shares + sum(hunches)
+    verdict = {10: "right", 4: "close", 0: "wrong"}[for_bid]
+    line = f"{points:4}  {name}: bid {bid}, {verdict} (+{for_bid}); shared {shares} (+{2 * shares})"
+    if hunches:
+        line += f"; hunches {len(hunches)} ({sum(hunches):+})"
+    assert f"\n{line}\n" in heard, heard
 
 
 async def send_huge_line():
@@ -114,13 +159,14 @@ async def come_and_go_during_a_game():
     assert heard == b"eve pulls up a chair.\neve has gone home.\n" * 5 + b"Goodbye, and tight lines.\n", heard
 
 
-async def play_and_check(table, name, table_size):
-    check(name, *await play(table, name, table_size))
+async def play_and_check(table, name, table_size, guesses):
+    check(name, guesses, *await play(table, name, table_size, guesses))
 
 
 async def play_everywhere():
+    guesses = [{} for _ in range(TABLES)]
     players = [
-        play_and_check(f"table{table}", f"player{seat}", table % 6 + 1)
+        play_and_check(f"table{table}", f"player{seat}", table % 6 + 1, guesses[table])
         for table in range(TABLES)
         for seat in range(table % 6 + 1)
     ]
