@@ -3,7 +3,7 @@
 part of game
 
 // The habits and Grandfather's candidates are free to differ, and so are the numbers in other
-// people's whispers and bids.
+// people's whispers and bids, and the habits in their hunches.
 pub spec fn look_alike(a: Game, b: Game, viewer: Name) -> Bool {
   a.turns == b.turns
     and a.last_fish == b.last_fish
@@ -27,12 +27,17 @@ spec fn histories_look_alike(a: [Event], b: [Event], owner: Name?) -> Bool {
 }
 
 // This is all that Grandfather's fish is meant to give away: his tale, and once the bidding has
-// closed, his catch, the habits and the bids.
+// closed, his catch, the habits and the bids. The ending adds the hunches of those who stayed.
 pub spec fn announce_the_same(a: Game, b: Game) -> Bool {
   match (a.phase, b.phase) {
     (:bidding(one), :bidding(other)) => one.tale == other.tale
-    (:unwinding(one, _), :unwinding(other, _)) | (:ended(one), :ended(other)) =>
-      one == other and a.family == b.family and identical(a.players, b.players)
+    (:unwinding(one, _), :unwinding(other, _)) | (:ended(one), :ended(other)) => {
+      same_hunches = hunches_by(a.events, a.players) == hunches_by(b.events, b.players)
+      one == other
+        and a.family == b.family
+        and identical(a.players, b.players)
+        and if a.phase is :ended(_) { same_hunches }
+    }
     else => true
   }
 }
@@ -65,6 +70,8 @@ spec fn events_look_alike(a: Event, b: Event, owner: Name?) -> Bool {
   match (a, b) {
     (:whispered(player, one), :whispered(other_player, other)) if owner != player =>
       player == other_player and one.tale.chain == other.tale.chain
+    (:hunch_made(one), :hunch_made(other)) if owner != one.player =>
+      one.player == other.player and one.relative == other.relative
     (:bid_placed(player, _), :bid_placed(other_player, _)) if owner != player =>
       player == other_player
     else => a == b
@@ -113,13 +120,16 @@ pub fn outcome_of(before: Game, change: Change) -> Outcome? {
   Outcome { game, refusal: none }
 }
 
-// Someone else's whisper or bid may have any number. A tale that the viewer is meant to hear has to
-// come out the same in both games, but one that's asked for out of turn needn't.
+// Someone else's whisper or bid may have any number, and their hunch any habit. A tale that the
+// viewer is meant to hear has to come out the same in both games, but one that's asked for out of
+// turn needn't.
 pub spec fn changes_look_alike(a: Game, b: Game, one: Change, other: Change, viewer: Name) -> Bool {
   owner = a.owner(viewer)
   match (one, other) {
     (:tell(name, :whisper, _, chain), :tell(other_name, :whisper, _, other_chain))
       if owner != name => name == other_name and chain == other_chain
+    (:hunch(name, relative, _), :hunch(other_name, other_relative, _)) if owner != name =>
+      name == other_name and relative == other_relative
     (:bid(name, _), :bid(other_name, _)) if owner != name => name == other_name
     (:tell(name, _, caught, chain), _) if a.turns.first() == name =>
       one == other and tell_the_same(a, b, caught, chain)
@@ -141,7 +151,7 @@ pub proof fn stay_alike(a: Game, b: Game, one: Change, other: Change, viewer: Na
 
   match one {
     :tell(_, _, _, _) => telling_stays_alike(a, b, one, other, viewer)
-    :hunch(_, _, _) => {}
+    :hunch(_, _, _) => hunch_stays_alike(a, b, one, other, viewer)
     :bid(_, _) => bidding_stays_alike(a, b, one, other, viewer)
     :leave(_) => leaving_stays_alike(a, b, one, other, viewer)
     :time_out => timeout_stays_alike(a, b, one, other, viewer)

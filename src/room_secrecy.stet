@@ -59,7 +59,7 @@ pub fn beginning_keeps_secrets(
   proof_only(rooms_look_alike(a, b, viewer))
 }
 
-// This covers whispers, shares and bids, whether they're played or refused.
+// This covers whispers, shares, hunches and bids, whether they're played or refused.
 pub fn move_keeps_secrets(
   edit a: Room,
   edit b: Room,
@@ -86,6 +86,7 @@ pub fn move_keeps_secrets(
 spec fn change_for(name: Name, command: Command) -> Change? {
   match command {
     :tell(voice, caught, chain) => :tell(name, voice, caught, chain)
+    :hunch(relative, habit) => :hunch(name, relative, habit)
     :bid(length) => :bid(name, length)
     else => none
   }
@@ -114,7 +115,7 @@ pub fn other_commands_keep_secrets(
   viewer: Name,
 ) -> ProofOnly<Bool> fails nothing {
   proved require rooms_look_alike(a, b, viewer)
-  proved require command is not :tell(_, _, _) | :bid(_) | :notes
+  proved require command is not :tell(_, _, _) | :hunch(_, _) | :bid(_) | :notes
   proved require command is not :start or a.game is not none
   claim result
 

@@ -34,6 +34,24 @@ proof fn telling_stays_alike(a: Game, b: Game, one: Change, other: Change, viewe
   }
 }
 
+proof fn hunch_stays_alike(a: Game, b: Game, one: Change, other: Change, viewer: Name) {
+  require look_alike(a, b, viewer) and changes_look_alike(a, b, one, other, viewer)
+  require one is :hunch(_, _, _)
+  claim if outcome_of(a, one) is some(left) and outcome_of(b, other) is some(right) {
+    outcomes_look_alike(left, right, viewer)
+  }
+
+  if one is :hunch(name, relative, _) {
+    prove every at in 0..a.events.size {
+      is_hunch_on(a.events[at], name, relative) == is_hunch_on(b.events[at], name, relative)
+    }
+  }
+
+  if outcome_of(a, one) is some(left) and outcome_of(b, other) is some(right) {
+    prove left.refusal == right.refusal
+  }
+}
+
 proof fn bidding_stays_alike(a: Game, b: Game, one: Change, other: Change, viewer: Name) {
   require look_alike(a, b, viewer) and changes_look_alike(a, b, one, other, viewer)
   require one is :bid(_, _)
@@ -103,6 +121,11 @@ proof fn timeout_stays_alike(a: Game, b: Game, one: Change, other: Change, viewe
     prove are_at_same_stage(c.phase, d.phase)
     prove c.events.size == d.events.size
     if announce_the_same(c, d) {
+      if a.phase is :unwinding(_, 0) {
+        prove hunches_by(a.events, a.players) == hunches_by(c.events, c.players)
+        prove hunches_by(b.events, b.players) == hunches_by(d.events, d.players)
+      }
+
       prove every at in a.events.size..c.events.size {
         events_look_alike(c.events[at], d.events[at], c.owner(viewer))
       }
