@@ -21,6 +21,8 @@
 14. Each relative pays "first" at most once in a game, and it goes to the earliest right hunch made on a
     turn by a player who stayed.
 15. Making hunches can't hold up a game, or change a habit, a tale or the last fish.
+16. The ending that I look back on is exactly the one that was announced, whoever has come or gone since.
+17. Looking back changes no game, and nothing of the last game shows in the next one's notes.
 
 ## Other rules that a player would notice
 - Tables have no password, and nothing stops one person from taking two seats.
@@ -35,6 +37,12 @@
 - A hunch stands even if its maker then runs out of time. Two relatives may be given the same habit.
 - `notes` lists hunches in order among the clues. During a turn it ends with the prompt, or with whose
   turn it is, even after a hunch.
+- After a game, `notes` is headed "=== Your notes on the last game ===". It has all that my notes held at
+  the end of the unwinding but the three lines that ask for a bid, and then the ending.
+- Whoever sits down after the ending looks back as a watcher does, even under a player's name. So a player
+  who leaves and comes back no longer sees their own whispers: a name is no proof of who they are (rule 5).
+- A table forgets its last game when the next starts or the last guest leaves. A game that's called off
+  leaves nothing to look back on, and `notes` is then refused as at a new table.
 - The ending lists the hunches in the order made, between the habits and the scores. With none to show it
   has no such section, and only a player who made any has them on their score line.
 - Someone who joins during a game watches it, and plays in the next. Watchers count toward the six seats.
