@@ -19,7 +19,7 @@ pub fn narrate(event: Event, viewer: Name) -> Text {
     :hunch_made(hunch) => "Your hunch: {hunch.relative.short_name} {hunch.habit.description}."
     :hunch_sealed(player, relative) => "{player} has a hunch about {relative.short_name}."
     :turn_missed(player) => "{player} ran out of time, and loses the turn."
-    :tale_arrived(tale) => tale_announcement(tale)
+    :tale_arrived(tale) => "{tale_announcement(tale)}\n{bid_prompt()}"
     :bid_placed(_, bid) => "You bid {inches(bid)}."
     :bid_sealed(player) => "{player} has bid."
     :bids_opened(bids) =>
@@ -36,14 +36,7 @@ pub fn notes(events: [Event], viewer: Name) -> Text {
   var lines: List<Text> = ["=== Your notes ===", cast()]
   var current_turn: Event? = none
   for event in events {
-    is_worth_noting = match event {
-      :shared(_, _) | :whispered(_, _) | :overheard(_, _) | :tale_arrived(_) => true
-      :bid_placed(_, _) | :bid_sealed(_) | :bids_opened(_) | :unwound(_) => true
-      :hunch_made(_) | :hunch_sealed(_, _) => true
-      :began(_, _, _) | :turn_began(_, _, _) | :turn_missed(_) | :ended(_) | :abandoned => false
-    }
-
-    if is_worth_noting { lines.push(narrate(event, viewer)) }
+    if is_worth_noting(event) { lines.push(narrate(event, viewer)) }
 
     // A turn lasts until anything but a hunch happens.
     if event is not :hunch_made(_) | :hunch_sealed(_, _) {
@@ -53,6 +46,30 @@ pub fn notes(events: [Event], viewer: Name) -> Text {
 
   if current_turn is some(turn) { lines.push(narrate(turn, viewer)) }
   lines.join("\n")
+}
+
+// Sums up a game that has ended: all that the viewer's notes held but the prompt for a bid, and
+// then the ending.
+pub fn notes_on_last_game(events: [Event], viewer: Name) -> Text {
+  var lines: List<Text> = ["=== Your notes on the last game ===", cast()]
+  for event in events {
+    if event is :tale_arrived(tale) {
+      lines.push(tale_announcement(tale))
+    } else if is_worth_noting(event) or event is :ended(_) {
+      lines.push(narrate(event, viewer))
+    }
+  }
+
+  lines.join("\n")
+}
+
+fn is_worth_noting(event: Event) -> Bool {
+  match event {
+    :shared(_, _) | :whispered(_, _) | :overheard(_, _) | :tale_arrived(_) => true
+    :bid_placed(_, _) | :bid_sealed(_) | :bids_opened(_) | :unwound(_) => true
+    :hunch_made(_) | :hunch_sealed(_, _) => true
+    :began(_, _, _) | :turn_began(_, _, _) | :turn_missed(_) | :ended(_) | :abandoned => false
+  }
 }
 
 fn opening(players: [Name], turns_each: Int, last_fish: Length) -> Text {
@@ -88,6 +105,11 @@ fn tale_announcement(tale: Tale) -> Text {
     === Grandfather's fish ===
     Word comes up from the lake: it was THIS big. {inches(tale.length)}!
     Grandfather's tale: ? > {chain_line(tale.chain)} > {tale.length} (last fish: {tale.last_fish})
+    """
+}
+
+fn bid_prompt() -> Text {
+  """
     >> What did he really catch (1 to {max_catch})?
        Make any hunches before bidding, as in: hunch ada double
        Players have {minutes(time_for_bids)} for one sealed bid, as in: bid 17

@@ -89,3 +89,35 @@ test "the ending names each catch and each bid that grows into the tale, and no 
   text = narrate(:ended(Ending(family, story, players, [])), "ann").cut_text("===").0
   expect numbers_in(text) == [story.caught] + right.filter(length => length != story.caught)
 }
+
+test "the notes on the last game have its clues and its ending, and ask for nothing" {
+  story = sample_family.tell(12, [:ada, :doug], 20)
+  players = Map<Name, Player>.of_pairs([("ann", Player { bid: 12 })])
+  ending = Event.ended(Ending(sample_family, story, players, []))
+  events: List<Event> = [
+    :began(["ann"], 4, 20),
+    :turn_began("ann", 4, 20),
+    :whispered("ann", sample_family.tell(17, [:ada, :bert], 20)),
+    :turn_began("ann", 3, 20),
+    :turn_missed("ann"),
+    :tale_arrived(story.tale),
+    :bid_placed("ann", 12),
+    :bids_opened([("ann", 12)]),
+    :unwound(sample_family.telling_at(story, 1)),
+    ending,
+  ]
+  expect notes_on_last_game(events, "ann") == """
+    === Your notes on the last game ===
+    {cast()}
+    You whisper: 17 > Ada > Bert > 40 (last fish: 20)
+
+    === Grandfather's fish ===
+    Word comes up from the lake: it was THIS big. 29 inches!
+    Grandfather's tale: ? > Ada > Doug > 29 (last fish: 20)
+    You bid 12 inches.
+    The bids: ann 12.
+    Great-Uncle Doug said 29, but had heard only 24.
+      (Doug adds 5.)
+    {narrate(ending, "ann")}
+    """
+}
