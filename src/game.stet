@@ -1,6 +1,6 @@
 // The rules of one game. It records what happens as events, and `events_seen_by` is the only way to
 // read them, so nothing outside this module can reach a secret.
-part game_secrecy, proofs/game
+part game_recap, game_secrecy, proofs/game
 
 import ./deal { Deal }
 import ./event { Event }

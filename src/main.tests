@@ -478,6 +478,28 @@ test "a game ends with its scores, and another can begin" {
   })
 }
 
+test "a table keeps its last game until the last guest leaves, and no other table sees it" {
+  with_server(() => {
+    no_game = "! No game is under way. Type: start\n"
+    (first, second) = play_to_the_bidding()
+    for player in [first, second] { _ = send(player, "bid 12\n") }
+    wait(10s)
+    seat("dock", ["di"])
+    expect send("di", "notes\n") == no_game
+
+    seat("porch", ["cy"])
+    notes = send("cy", "notes\n")
+    expect notes.starts_with("=== Your notes on the last game ===\n")
+    for player in [first, second] { _ = send(player, "quit\n") }
+    expect receive("cy") == "{first} has gone home.\n{second} has gone home.\n"
+    expect send("cy", "notes\n") == notes
+
+    _ = send("cy", "quit\n")
+    seat("porch", ["dee"])
+    expect send("dee", "notes\n") == no_game
+  })
+}
+
 test "help works before and after sitting down" {
   with_server(() => {
     expect send("ann", "help\n") == "{words.greeting}\n{words.help()}\n"

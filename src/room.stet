@@ -5,7 +5,7 @@ import random
 import ./command { Command }
 import ./deal { Deal }
 import ./event { Event }
-import ./game { Game, Refusal }
+import ./game { Game, Recap, Refusal }
 import ./name { Name }
 import ./narration
 import ./words
@@ -23,6 +23,7 @@ pub type JoinRefusal = name_taken | table_full
 pub type Room {
   guests: Map<Name, Outbox> = Map(),
   game: Game? = none,               // A game is dropped as soon as it's over.
+  last_game: Recap? = none,         // This is kept from a game's ending until the next begins.
   deadline: MonotonicTime? = none,  // This is set while there's a game.
   dozers: Set<Name> = Set(),        // These guests' silent hour has run out.
   watcher_notices: Size = 0,        // This game's announced arrivals and departures of watchers.
@@ -81,6 +82,9 @@ pub fn Room.join(edit self, name: Name) {
 
   if @guests.has(name) { fail JoinRefusal.name_taken }
   if @guests.size >= max_guests { fail JoinRefusal.table_full }
+
+  // Anyone can take the name of a player who has left, so it doesn't bring their secrets with it.
+  if edit @last_game is some(recap) { recap.disown(name) }
   @announce(name, words.arrival(name))
   @guests[name] = Outbox {}
   @tell(name, words.welcome(name, @guests.keys()))
@@ -194,13 +198,19 @@ fn Room.begin(edit self, players: [Name], deal: Deal) {
     or (@game is some(game) and every name: Name { game.has_player(name) == players.has(name) })
   claim new_game(players, deal) is some(game) and has_followed(old self, game, 0, self)
 
+  @last_game = none
   @game = Game(players, deal)
   @follow_events(from: 0)
 }
 
 fn Room.show_notes(edit self, name: Name) {
-  game = @game else return @tell(name, words.no_game)
-  @tell(name, narration.notes(game.events_seen_by(name), name))
+  if @game is some(game) {
+    @tell(name, narration.notes(game.events_seen_by(name), name))
+  } else if @last_game is some(recap) {
+    @tell(name, narration.notes_on_last_game(recap.events_seen_by(name), name))
+  } else {
+    @tell(name, words.no_game)
+  }
 }
 
 pub fn Room.is_overdue(self, now: MonotonicTime) -> Bool {
@@ -257,6 +267,7 @@ fn Room.follow_events(edit self, from: Size) {
   if game.is_over() {
     @post_notice(words.how_to_start)
     send_home(edit @guests, @dozers)
+    @last_game = game.recap()
     @game = none
     @deadline = none
     @watcher_notices = 0
