@@ -523,6 +523,8 @@ test "both prompts show a hunch, and help says when one is allowed and what it e
   })
 }
 
+expect words.help().contains("also works after a game, until the next one starts\n")
+
 test "help ends by saying which tales Grandfather avoids, with or without a seat" {
   last_line = "\nGrandfather avoids tales that too many catches would grow into.\n"
   with_server(() => {

@@ -42,7 +42,8 @@ pub fn help() -> Text {
                             +{Merit.right.points} for any other right one, {Merit.wrong.points} for a wrong one
       bid 17                +{points_for(:right)} if 17 would grow into Grandfather's tale,
                             or else +{points_for(:close)} if it's within {close_margin} of his catch
-      notes                 the possible habits, and every clue that you've heard
+      notes                 the possible habits, and every clue that you've heard;
+                            also works after a game, until the next one starts
       who, help, quit
     The "last fish mentioned" is the result of the latest share.
     Grandfather avoids tales that too many catches would grow into.
