@@ -500,6 +500,24 @@ test "a table keeps its last game until the last guest leaves, and no other tabl
   })
 }
 
+test "notes that race a start are all of the last game, or all of the next" {
+  with_server(() => {
+    (first, second) = play_to_the_bidding()
+    for player in [first, second] { _ = send(player, "bid 12\n") }
+    wait(10s)
+    _ = receive(first)
+    last_notes = send(first, "notes\n")
+    expect last_notes.count(" shares: ") == 4
+
+    lines = [(first, "notes\n".repeat(3)), (second, "start\n")]
+    replies = simulate(only: [], () => tasks.map(lines, ((player, text)) => send(player, text)))
+    (before, after) = (replies[0] + receive(first)).cut_text("\n=== The reunion begins ===")
+    in_new_game = after else panic("the game began")
+    expect before == last_notes.repeat(3 - in_new_game.count("=== Your notes ===\n"))
+    expect not in_new_game.contains(" > ") and not in_new_game.contains("last game")
+  })
+}
+
 test "help works before and after sitting down" {
   with_server(() => {
     expect send("ann", "help\n") == "{words.greeting}\n{words.help()}\n"

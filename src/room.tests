@@ -268,6 +268,18 @@ test "no text depends on another's whisper, even when all else is revealed" (see
     twins.take_step(edit rng)
     for (left, right) in twins.take_texts() { expect left == right }
   }
+
+  // Everyone looks back, and then does so again once someone else has taken Ann's name.
+  for _ in 0..2 {
+    for name in everyone { twins.both((edit room) => room.run(name, :notes)) }
+    for (left, right) in twins.take_texts() {
+      expect left == right and left.contains("=== Your notes on the last game ===")
+    }
+
+    twins.both((edit room) => room.leave("ann"))
+    twins.both((edit room) => room.join("ann"))
+    twins.has_ann_left = true
+  }
 }
 
 // The proofs begin once the deal has been drawn.
@@ -680,4 +692,37 @@ test "a game that's called off leaves nothing to look back on, however far it go
   for _ in 0..each(0..14) { room.time_out() }
   for player in ["ann", "bob", "wes"] { room.leave(player) }
   room.expect_refusal("dee", "notes", no_game)
+}
+
+// Works out the notes on the last game as the ticket words it, from what a guest was sent.
+fn looking_back(notes_before_ending: Str, ending: Str) -> Text {
+  var lines = notes_before_ending.lines()
+  prompt = lines.find_where(line => line.starts_with(">> What did")) else panic("a bid was due")
+  lines.remove_range(prompt, prompt + 3)
+  lines[0] = "=== Your notes on the last game ==="
+  "{lines.join("\n")}\n{ending.trim_suffix("{words.how_to_start}\n")}"
+}
+
+test "I look back on what my notes held and the ending that I heard, whoever comes and goes" (
+  seed: u64,
+) {
+  var rng = random.new(seed), twins = Twins(sample_deal, guesses_differ: false)
+  while not twins.left.notes_of("zed").contains("The bids:") { twins.take_step(edit rng) }
+  var room = copy twins.left
+  for _ in 0..3 { room.time_out() }
+  held = everyone.map(name => room.notes_of(name))
+  room.time_out()
+  var expected = Map<Name, Text>()
+  for at, name in everyone {
+    expected[name] = looking_back(held[at], room.take_output(name).text)
+  }
+
+  watchers = copy expected["zed"]
+  names = everyone + ["di", "eve", "fay"]
+  for _ in 0..20 {
+    for name in room.guests.keys() { expect room.notes_of(name) == expected[name] }
+    name = names[rng.below(names.size)]
+    _ = room.come_or_go(name)
+    expected[name] = watchers
+  }
 }

@@ -12,6 +12,7 @@ import re
 import subprocess
 
 TABLES = 60  # They have one to six players each.
+LOOKS_BACK = 40
 PORT = int(os.environ["PORT"])
 RELATIVES = ["Ada", "Bert", "Cora", "Doug", "Edie"]
 HABITS = {
@@ -62,8 +63,19 @@ async def play(table, name, table_size, guesses):
         elif line.startswith(">> What did he really catch"):
             make_hunches(5)
             writer.write(f"bid {bid}\n".encode())
+    # Together these replies are more than an outbox holds. By now, others may be leaving the table.
+    writer.write(b"notes\n" * LOOKS_BACK + b"quit\n")
+    check_last_notes(heard, (await reader.read()).decode())
     writer.close()
     return heard, tellings, bid
+
+
+def check_last_notes(heard, replies):
+    """Checks that each reply is the game as it was heard, without its opening or its prompts."""
+    cast, game = re.search(r"reunion begins ===\n(.*)Players: .*-inch bass.\n(.*)When everyone", heard, re.S).groups()
+    clues = re.sub(r"(?m)^(>> .*\n(   .*\n)+|It's \w+'s turn.\n)", "", game)
+    notes = f"=== Your notes on the last game ===\n{cast}{clues}"
+    assert re.sub(r"\w+ has gone home.\n", "", replies) == notes * LOOKS_BACK + "Goodbye, and tight lines.\n", replies
 
 
 def check_hunches(name, heard, habits, guesses):
