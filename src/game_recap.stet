@@ -5,17 +5,66 @@ pub type Recap {
   events: Frozen<List<Event>>,  // Each line that a guest types copies their table, but not these.
   owners: Set<Name>,            // These players may still see their own secrets.
 }
+  // It runs to the game's ending, and nothing that happens at the table afterward rewrites it.
+  claim @events.value.last() is some(:ended(_))
+  claim every method { @events == old @events }
+
+// A game that has reached its ending is kept whole, for the players who stayed. Any other leaves
+// nothing.
+pub spec fn is_kept_as(game: Game, kept: Recap?) -> Bool {
+  recap = kept else return game.phase is not :ended(_)
+  game.phase is :ended(_)
+    and recap.events.value == game.events
+    and every name: Name { recap.owners.has(name) == game.players.has(name) }
+}
+
+// Nothing has changed, except that this name no longer brings any secrets with it.
+pub spec fn has_disowned(before: Recap?, name: Name, after: Recap?) -> Bool {
+  one = before else return after is none
+  after is some(other) and other.events == one.events and every guest: Name {
+    other.owners.has(guest) == (guest != name and one.owners.has(guest))
+  }
+}
+
+spec fn Recap.owner(self, viewer: Name) -> Name? {
+  if @owners.has(viewer) { viewer } else { none }
+}
 
 // Returns none unless the game has reached its ending.
 pub fn Game.recap(self) -> Recap? {
+  claim is_kept_as(self, result)
+
   if @phase is not :ended(_) { return none }
   Recap { events: Frozen.of(@events), owners: Set.of(@players.keys()) }
 }
 
 pub fn Recap.events_seen_by(self, viewer: Name) -> List<Event> {
+  // Everyone sees the same ending.
+  claim result.last() == @events.value.last()
+
+  // Nobody sees another person's whisper, or their bid or hunch as it was made.
+  claim every event in result {
+    match event {
+      :whispered(player, _) | :bid_placed(player, _) => @owner(viewer) == player
+      :hunch_made(hunch) => @owner(viewer) == hunch.player
+      else => true
+    }
+  }
+
+  // Everything else is seen just as it happened.
+  claim result.size == @events.value.size and every at, event in @events.value {
+    result[at] == event
+      or (event is :whispered(player, _) | :bid_placed(player, _) and @owner(viewer) != player)
+      or (event is :hunch_made(hunch) and @owner(viewer) != hunch.player)
+  }
+
   player: Name? = if @owners.has(viewer) { viewer } else { none }
   @events.value.map(event => event.seen_by(player))
 }
 
 // From now on, whoever goes by this name is only an onlooker.
-pub fn Recap.disown(edit self, name: Name) { @owners.swap_remove(name) }
+pub fn Recap.disown(edit self, name: Name) {
+  claim has_disowned(old self, name, self)
+
+  @owners.swap_remove(name)
+}

@@ -87,6 +87,23 @@ pub proof fn show_the_same_events(a: Game, b: Game, viewer: Name, from: Size) {
   }
 }
 
+// Once a game has ended, only other people's whispers and the hunches of leavers can still differ.
+pub spec fn recaps_look_alike(a: Recap?, b: Recap?, viewer: Name) -> Bool {
+  match (a, b) {
+    (some(one), some(other)) => one.owner(viewer) == other.owner(viewer)
+      and histories_look_alike(one.events.value, other.events.value, one.owner(viewer))
+    (none, none) => true
+    else => false
+  }
+}
+
+pub proof fn recap_the_same_events(a: Recap, b: Recap, viewer: Name) {
+  require recaps_look_alike(a, b, viewer)
+  claim if a.events_seen_by(viewer) returns one and b.events_seen_by(viewer) returns other {
+    one == other
+  }
+}
+
 pub proof fn start_alike(names: [Name], deal: Deal, other: Deal, viewer: Name) {
   require not names.is_empty() and deal.first_fish == other.first_fish
   claim if Game(names, deal) returns a and Game(names, other) returns b { look_alike(a, b, viewer) }

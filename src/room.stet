@@ -47,6 +47,11 @@ pub type Room {
   claim every method except [doze] {
     every name in @dozers { old @dozers.has(name) }
   }
+  // Nothing of the last game is left during the next. Until then, only sitting down touches it.
+  claim @game is none or @last_game is none
+  claim every method except [join, try_to_join] {
+    if old @game is none and @game is none { identical(@last_game, old @last_game) }
+  }
   // A game always has a deadline. `follow_events` is what gives a new game its first.
   claim every method except [follow_events] {
     if old @has_clock_set() { @has_clock_set() }
@@ -153,10 +158,17 @@ pub fn Room.run(edit self, name: Name, command: Command) {
     :start => has_started(old self, name, self)
     :help => has_told(old self, name, words.help(), self)
     :who => has_told(old self, name, words.guest_list((old @guests).keys()), self)
-    :notes | :quit => identical(@game, old @game)
+    :notes => if old @game is some(game) {
+      has_told(old self, name, narration.notes(game.events_seen_by(name), name), self)
+    } else if old @last_game is some(recap) {
+      has_told(old self, name, narration.notes_on_last_game(recap.events_seen_by(name), name), self)
+    } else {
+      has_told(old self, name, words.no_game, self)
+    }
+    :quit => identical(@game, old @game)
   }
 
-  claim if command is :hunch(_, _) { @deadline == old @deadline }
+  claim if command is :hunch(_, _) | :notes { @deadline == old @deadline }
 
   match command {
     :join(_, _) => @tell(name, words.already_seated)

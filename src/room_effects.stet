@@ -2,12 +2,13 @@
 // these terms.
 part of room
 
-import ./game { Change, outcome_of }
+import ./game { Change, has_disowned, is_kept_as, outcome_of }
 
 // One guest has been sent the message, and nothing else has changed.
 spec fn has_told(before: Room, name: Name, message: Str, after: Room) -> Bool {
   after.guests.keys() == before.guests.keys()
     and identical(after.game, before.game)
+    and identical(after.last_game, before.last_game)
     and identical(after.dozers, before.dozers)
     and after.watcher_notices == before.watcher_notices
     and before.guests.get(name) is some(outbox)
@@ -21,6 +22,7 @@ spec fn has_told(before: Room, name: Name, message: Str, after: Room) -> Bool {
 spec fn has_followed(before: Room, game: Game, from: Size, after: Room) -> Bool {
   after.guests.keys() == before.guests.keys()
     and identical(after.dozers, before.dozers)
+    and is_kept_as(game, after.last_game)
     and (if game.is_over() {
       after.game is none
     } else {
@@ -94,6 +96,7 @@ spec fn notices_after(room: Room, name: Name) -> Int {
 
 spec fn has_joined(before: Room, name: Name, after: Room) -> Bool {
   identical(after.game, before.game)
+    and has_disowned(before.last_game, name, after.last_game)
     and identical(after.dozers, before.dozers)
     and after.watcher_notices == notices_after(before, name)
     and after_message(Outbox {}, words.welcome(name, after.guests.keys())) is some(welcomed)
@@ -116,6 +119,7 @@ spec fn has_left(before: Room, name: Name, after: Room) -> Bool {
 spec fn has_dozed(before: Room, name: Name, after: Room) -> Bool {
   after.guests.keys() == before.guests.keys()
     and identical(after.game, before.game)
+    and identical(after.last_game, before.last_game)
     and (every guest: Name {
       after.dozers.has(guest) == (guest == name or before.dozers.has(guest))
     })

@@ -3,7 +3,7 @@
 // shows that they still look alike. Nothing calls them. Add one for each new way to change a Room.
 part of room
 
-import ./game { announce_the_same, changes_look_alike, look_alike, start_alike }
+import ./game { announce_the_same, changes_look_alike, look_alike, recaps_look_alike, start_alike }
 
 // The viewer has been sent the same text, though the games may hold different secrets.
 pub spec fn rooms_look_alike(a: Room, b: Room, viewer: Name) -> Bool {
@@ -11,6 +11,7 @@ pub spec fn rooms_look_alike(a: Room, b: Room, viewer: Name) -> Bool {
     and a.guests.get(viewer) == b.guests.get(viewer)
     and a.dozers.has(viewer) == b.dozers.has(viewer)
     and a.watcher_notices == b.watcher_notices
+    and recaps_look_alike(a.last_game, b.last_game, viewer)
     and match (a.game, b.game) {
       (some(one), some(other)) => look_alike(one, other, viewer)
       (none, none) => true
@@ -99,6 +100,10 @@ pub fn notes_keep_secrets(edit a: Room, edit b: Room, name: Name, viewer: Name) 
 
   proof if a.game is some(left) and b.game is some(right) {
     show_the_same_events(left, right, viewer, 0)
+  }
+
+  proof if a.last_game is some(left) and b.last_game is some(right) {
+    recap_the_same_events(left, right, viewer)
   }
 
   a.run(name, :notes)

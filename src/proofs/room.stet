@@ -1,7 +1,7 @@
 // Lemmas for room_secrecy.stet. In each, the rooms `a` and `b` have become `c` and `d`.
 part of room
 
-import /src/game { show_the_same_events, stay_alike }
+import /src/game { recap_the_same_events, show_the_same_events, stay_alike }
 
 proof fn follow_alike(
   a: Room,
