@@ -51,8 +51,17 @@ pub fn notes(events: [Event], viewer: Name) -> Text {
 // Sums up a game that has ended: all that the viewer's notes held but the prompt for a bid, and
 // then the ending.
 pub fn notes_on_last_game(events: [Event], viewer: Name) -> Text {
+  // It ends in the very words that announced the ending.
+  claim if events.last() is some(:ended(ending)) {
+    result.ends_with(narrate(:ended(ending), viewer))
+  }
+
   var lines: List<Text> = ["=== Your notes on the last game ===", cast()]
-  for event in events {
+  for at, event in events {
+    invariant if at > 0 and events[at - 1] is :ended(_) {
+      lines.last() == narrate(events[at - 1], viewer)
+    }
+
     if event is :tale_arrived(tale) {
       lines.push(tale_announcement(tale))
     } else if is_worth_noting(event) or event is :ended(_) {
