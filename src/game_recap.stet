@@ -1,9 +1,10 @@
 // What's kept of a game once it has ended, for the table to look back over.
 part of game
 
+// Each line that a guest types copies their table, so the fields are frozen to keep that cheap.
 pub type Recap {
-  events: Frozen<List<Event>>,  // Each line that a guest types copies their table, but not these.
-  owners: Set<Name>,            // These players may still see their own secrets.
+  events: Frozen<List<Event>>,
+  owners: Frozen<Set<Name>>,  // These players may still see their own secrets.
 }
   // It runs to the game's ending, and nothing that happens at the table afterward rewrites it.
   claim @events.value.last() is some(:ended(_))
@@ -15,19 +16,19 @@ pub spec fn is_kept_as(game: Game, kept: Recap?) -> Bool {
   recap = kept else return game.phase is not :ended(_)
   game.phase is :ended(_)
     and recap.events.value == game.events
-    and every name: Name { recap.owners.has(name) == game.players.has(name) }
+    and every name: Name { recap.owners.value.has(name) == game.players.has(name) }
 }
 
 // Nothing has changed, except that this name no longer brings any secrets with it.
 pub spec fn has_disowned(before: Recap?, name: Name, after: Recap?) -> Bool {
   one = before else return after is none
   after is some(other) and other.events == one.events and every guest: Name {
-    other.owners.has(guest) == (guest != name and one.owners.has(guest))
+    other.owners.value.has(guest) == (guest != name and one.owners.value.has(guest))
   }
 }
 
 spec fn Recap.owner(self, viewer: Name) -> Name? {
-  if @owners.has(viewer) { viewer } else { none }
+  if @owners.value.has(viewer) { viewer } else { none }
 }
 
 // Returns none unless the game has reached its ending.
@@ -35,7 +36,7 @@ pub fn Game.recap(self) -> Recap? {
   claim is_kept_as(self, result)
 
   if @phase is not :ended(_) { return none }
-  Recap { events: Frozen.of(@events), owners: Set.of(@players.keys()) }
+  Recap { events: Frozen.of(@events), owners: Frozen.of(Set.of(@players.keys())) }
 }
 
 pub fn Recap.events_seen_by(self, viewer: Name) -> List<Event> {
@@ -58,7 +59,7 @@ pub fn Recap.events_seen_by(self, viewer: Name) -> List<Event> {
       or (event is :hunch_made(hunch) and @owner(viewer) != hunch.player)
   }
 
-  player: Name? = if @owners.has(viewer) { viewer } else { none }
+  player: Name? = if @owners.value.has(viewer) { viewer } else { none }
   @events.value.map(event => event.seen_by(player))
 }
 
@@ -66,5 +67,5 @@ pub fn Recap.events_seen_by(self, viewer: Name) -> List<Event> {
 pub fn Recap.disown(edit self, name: Name) {
   claim has_disowned(old self, name, self)
 
-  @owners.swap_remove(name)
+  if @owners.value.has(name) { _ = @owners.edit_value(owners => owners.swap_remove(name)) }
 }
