@@ -47,3 +47,61 @@ README.md now says that these jobs are only tested.
   (`Outbox.add_notice`). The claims define what a guest is sent by calling those same functions.
 - Every time limit is a hundredth of what the prompt says (`Game.time_limit_since`).
 - `quit` says goodbye, but the player keeps their seat and their turns (`Room.run`).
+
+## 2027-01-09, at 21a8941
+
+A second review, of what the one above left out. **It found one minor bug, and a fault in one test.**
+
+### Bug: a guest who is far behind is still told who comes and goes, and can lose a turn or their seat
+
+**Input.** Ann and Bob join `porch`. Ann reads steadily but slowly, at 200 bytes every tenth of a second,
+with default socket options. Before any game, a stranger connects 5,000 times and sends
+`join porch eve-the-stranger` and `quit`, which takes a second. Bob then types `start`, and whispers as soon
+as it's his turn.
+
+**The right answer.** NOTES.md says, "A guest who is 32 KB behind isn't told who comes and goes." So Ann
+should miss most of the notices, and get her prompt in time to play. Without the stranger, it comes within
+a second.
+
+**What the program did.** It sent her all 10,000 notices, which is 335 KB. Even leaving out what her own
+socket had taken, she was 190 to 255 KB behind. The table heard "ann ran out of time, and loses the turn."
+about 45 seconds before her first prompt reached her. That happened in all three runs.
+
+**It can also cost a seat.** Ann reads nothing for 130 seconds, as with a paused terminal, and there's no
+game. With no stranger, she keeps her seat. With 30,000 visits in 30 seconds, she was sent over 400 KB of
+notices, and then her connection was reset and Bob heard "ann has gone home." NOTES.md allows closing a
+connection that reads nothing of a backlog for a minute, but this backlog was all notices, nearly all of
+which she shouldn't have been sent. She was cut off in two of five runs with 20,000 to 60,000 visits.
+
+It's minor because it takes both a flood and a slow or paused reader. At 12 KB a second, her prompt came
+in time.
+
+### A test that can fail when the program is right
+
+`stet test src/main.tests --thorough --for 5m` failed in "a guest is sent home just when they've been silent
+for an hour and no game is on", with seed 14270822583009307706. The test expects Ann to hear one scoreboard
+for each game, and she heard 7 in 6 games. But she had typed `notes` between games, which now rightly
+repeats the ending. In a scratch copy that allowed for that, this test passed 10,000 runs, and the whole
+file passed 133,000. The gate passes as it is.
+
+### What else I tried
+
+All of this was against the built server, over real sockets, and showed nothing wrong.
+
+- The silent hour, in real time: alone, with visitors, after a refused or overlong line, and running out
+  during a game or its unwinding. A blank line or part of one kept the seat. A sleeper heard the ending,
+  and wasn't dealt into a game that started at once. 600 sleepers at once each went on time.
+- 50,000 `notes` replies, compared with what the table had heard, over 3,500 games that ended or were
+  called off. Those had 24,000 departures in every phase, newcomers under a leaver's name, and more
+  watchers than are announced.
+- Reply times in 12,000 games for one. The median for `start`, a hunch, a whisper, Grandfather's tale and
+  `notes` varied by under 1.5 microseconds with Ada's habit or his catch, which is far less than the noise.
+- 4,000 games for six, with every turn a share of 60 through all five relatives, and bids above 60. Every
+  verdict and list of right answers matched. The habits and the first player were evenly drawn.
+- 1,500 sessions of lines around the 256-byte limit, split between packets at CR and LF. Also tabs, capitals,
+  and closing the sending side with thousands of replies to come.
+- A full server, with 256 files or 32 MB. Newcomers were told so, and a game under way ended normally.
+  Also a server that was paused for 4.5 minutes, one that was killed and restarted, and a second on its port.
+- Memory stayed at 11 MB over 90,000 short-lived tables and a million lines at one table.
+
+I didn't try a link that dies without closing, or try to predict the server's random numbers.
