@@ -29,6 +29,8 @@ HABITS = {
 }
 WORDS = dict(zip(HABITS, "double half five foot digit odd tens dozens minimum top".split()))
 TALE = r" > (.+) > (\d+) \(last fish: (\d+)\)"
+VISIT = b"eve pulls up a chair.\neve has gone home.\n"
+OPENING = b"\n=== The reunion begins ===\n"
 
 
 async def play(table, name, table_size, guesses):
@@ -157,18 +159,58 @@ async def send_huge_line():
     assert heard.endswith(b"! That line is too long.\nGoodbye, and tight lines.\n"), heard
 
 
+async def come_and_go(table):
+    for _ in range(5000):
+        visit, visitor = await asyncio.open_connection("127.0.0.1", PORT)
+        visitor.write(f"join {table} eve\nquit\n".encode())
+        assert b"Welcome, eve." in await visit.read()
+        visitor.close()
+
+
 async def come_and_go_during_a_game():
     reader, writer = await asyncio.open_connection("127.0.0.1", PORT)
     writer.write(b"join busy ann\nstart\n")
     await reader.readuntil(b" points)\n")  # That's the end of Ann's prompt.
-    for _ in range(5000):
-        visit, visitor = await asyncio.open_connection("127.0.0.1", PORT)
-        visitor.write(b"join busy eve\nquit\n")
-        assert b"Welcome, eve." in await visit.read()
-        visitor.close()
+    await come_and_go("busy")
     writer.write(b"quit\n")
     heard = await reader.read()
-    assert heard == b"eve pulls up a chair.\neve has gone home.\n" * 5 + b"Goodbye, and tight lines.\n", heard
+    assert heard == VISIT * 5 + b"Goodbye, and tight lines.\n", heard
+
+
+async def sit_down(table, name):
+    reader, writer = await asyncio.open_connection("127.0.0.1", PORT)
+    writer.write(f"join {table} {name}\n".encode())
+    await reader.readuntil(b"type: start\n")
+    return reader, writer
+
+
+async def start_and_whisper(reader, writer):
+    """Starts a game, and whispers if it's this player's turn. Returns what came before the opening."""
+    writer.write(b"start\n")
+    before = await reader.readuntil(OPENING)
+    await reader.readuntil(b"-inch bass.\n")
+    if (await reader.readline()).startswith(b">> Your turn"):
+        writer.write(b"whisper 17 ada bert\n")
+    return before.removesuffix(OPENING)
+
+
+async def read_slowly_until(reader, text):
+    heard = b""
+    while text not in heard:
+        heard += await reader.read(200)
+        await asyncio.sleep(0.1)
+    return heard
+
+
+async def come_and_go_before_a_game():
+    ann, bob = await sit_down("porch", "ann"), await sit_down("porch", "bob")
+    slow_reading = asyncio.create_task(read_slowly_until(ann[0], b">> Your turn"))
+    await come_and_go("porch")
+    bob_heard, ann_heard = await asyncio.wait_for(asyncio.gather(start_and_whisper(*bob), slow_reading), 5)
+    more = b"People keep coming and going. To see who's here, type: who\n"
+    assert bob_heard == VISIT * 10 + more, bob_heard
+    notices = b"bob pulls up a chair.\n" + VISIT * 9 + b"eve pulls up a chair.\n"
+    assert ann_heard.startswith(notices + more + OPENING), ann_heard
 
 
 async def play_and_check(table, name, table_size, guesses):
@@ -183,6 +225,9 @@ async def play_everywhere():
         for seat in range(table % 6 + 1)
     ]
     await asyncio.wait_for(asyncio.gather(send_huge_line(), come_and_go_during_a_game(), *players), 50)
+
+    # What follows is timed, so it has the server to itself.
+    await asyncio.wait_for(come_and_go_before_a_game(), 50)
 
 
 server = subprocess.Popen(
