@@ -79,6 +79,53 @@ test "a game's first ten watcher notices are heard, with all of the game, and no
   }
 }
 
+// Everyone reads at once, so nobody is ever behind. `counts` has the comings and goings between
+// games since each guest sat down, typed `who` or saw a game end.
+test "between games each guest hears of twenty comings and goings, and one line for the rest" (
+  seed: u64,
+) {
+  names: List<Name> = ["ann", "bob", "cy", "di", "eve", "fay", "gus"]
+  lines = ["who", "who", "help", "notes", "woh", "bid 1", "join porch zed", "start"]
+  var rng = random.new(seed), room = Room(), counts = Map<Name, Int>()
+  for _ in 0..300 {
+    // Ann and Bob seldom leave, so their counts run high.
+    name = names[if rng.below(10) == 0 { rng.below(2) } else { rng.between(2, 6) }]
+    was_in_game = room.game is not none
+    if counts.has(name) and rng.below(6) == 0 {
+      line = lines[rng.below(lines.size)]
+      room.enter(name, line)
+      if line == "who" { counts[name] = 0 }
+    } else if was_in_game and rng.below(2) == 0 {
+      room.time_out()
+    } else {
+      notice = room.come_or_go(name)
+      if notice.is_empty() { continue }
+      counts.swap_remove(name)
+      for guest, edit count in counts {
+        heard = room.take_output(guest).text
+        if was_in_game {
+          expect not heard.contains("People keep")
+          continue
+        }
+
+        count += 1
+        expect heard == match count {
+          1..=20 => notice
+          21 => "People keep coming and going. To see who's here, type: who\n"
+          else => ""
+        }
+      }
+
+      if room.guests.has(name) { counts[name] = 0 }
+    }
+
+    _ = room.take_all()
+    if was_in_game and room.game is none {
+      for _, edit count in counts { count = 0 }
+    }
+  }
+}
+
 // Returns the line that would announce it, which is empty if the table was full.
 fn Room.come_or_go(edit self, name: Name) -> Text {
   if @guests.has(name) {
