@@ -1,5 +1,10 @@
 # Notes
 
+## Open questions
+- Should a notice that a guest misses for being 32 KB behind count toward their 20 between games? It does
+  now. So a guest who is that far behind at the 21st never hears "People keep coming and going", and after
+  catching up hears of nobody until they type `who` or a game ends.
+
 ## Rules that must always hold
 1. A relative keeps the same habit all game.
 2. Every tale is what its tellers' habits make of the catch, in the order of telling.
@@ -23,6 +28,8 @@
 15. Making hunches can't hold up a game, or change a habit, a tale or the last fish.
 16. The ending that I look back on is exactly the one that was announced, whoever has come or gone since.
 17. Looking back changes no game, and nothing of the last game shows in the next one's notes.
+18. However often others come and go between games, I get at most 21 lines about it, until I type `who` or
+    a game ends.
 
 ## Other rules that a player would notice
 - Tables have no password, and nothing stops one person from taking two seats.
@@ -48,7 +55,7 @@
 - Someone who joins during a game watches it, and plays in the next. Watchers count toward the six seats.
 - In each game, the table is told only the first 10 arrivals and departures of watchers, counted
   together, whatever their names. `who` still shows the rest. A player's departure doesn't count and is
-  still announced, and so is everyone's coming and going between games.
+  still announced.
 - The last fish is the latest shared tale, or at first the one that the server mentions. A whisper
   doesn't count, since topping it would give it away.
 - Rounding up to a multiple of 10 leaves 20 at 20.
@@ -68,4 +75,4 @@
 - A seated guest is sent home after a silent hour. Any line, or part of one, starts the hour afresh. If
   it runs out during a game, and they've still sent nothing when that ends or is called off, they hear
   the whole ending and are then sent home. They aren't dealt into the next game, however soon it starts.
-- A guest who is 32 KB behind isn't told who comes and goes, or reminded to type `start`.
+- A guest who is 32 KB behind isn't reminded to type `start`.

@@ -14,9 +14,13 @@ pub const max_guests = 6
 const max_outbox_size = 64 << 10  // A client that falls further behind than this is disconnected.
 const max_size_for_notices = max_outbox_size / 2
 const max_watcher_notices = 10
+const max_notices_between_games = 20
 
-// Text that's waiting to be sent. If `is_last` is set, the connection ends after it.
-pub data Outbox { text: Text = "", is_last: Bool = false }
+pub data Outbox {
+  text: Text = "",        // This is waiting to be sent.
+  is_last: Bool = false,  // If this is set, the connection ends after the text.
+  notices: Size = 0,      // Lines about coming and going, since `who` or the end of a game.
+}
 
 pub type JoinRefusal = name_taken | table_full
 
@@ -180,7 +184,10 @@ pub fn Room.run(edit self, name: Name, command: Command) {
     :bid(length) => @make_move(name, (edit game) => game.bid(name, length))
     :notes => @show_notes(name)
     :help => @tell(name, words.help())
-    :who => @tell(name, words.guest_list(@guests.keys()))
+    :who => {
+      @tell(name, words.guest_list(@guests.keys()))
+      @guests[name].notices = 0
+    }
     :quit => {
       @tell(name, words.farewell)
       @guests[name].is_last = true
@@ -278,6 +285,7 @@ fn Room.follow_events(edit self, from: Size) {
   if game.time_limit_since(from) is some(limit) { @deadline = Clock.monotonic() + limit }
   if game.is_over() {
     @post_notice(words.how_to_start)
+    for _, edit outbox in @guests { outbox.notices = 0 }
     send_home(edit @guests, @dozers)
     @last_game = game.recap()
     @game = none
@@ -320,8 +328,9 @@ pub fn Room.tell(edit self, name: Name, message: Str) {
   @guests[name].add(message)
 }
 
-// Tells everyone that a guest has come or gone, unless the game has had enough of that from
-// watchers. A flood of it would bury the players' prompts.
+// Tells everyone that a guest has come or gone, unless they've had enough of that. A flood of it
+// would bury a prompt or an ending. A game has one limit for the table, on notices about watchers,
+// and between games each guest has their own.
 fn Room.announce(edit self, name: Name, notice: Str) {
   claim @guests.keys() == (old @guests).keys() and @watcher_notices == notices_after(old self, name)
   claim identical(self, Room { ..old self, guests: @guests, watcher_notices: @watcher_notices })
@@ -331,7 +340,12 @@ fn Room.announce(edit self, name: Name, notice: Str) {
 
   claim every guest, before in old @guests { leaves_room_for_game(before, @guests[guest]) }
 
-  if @game is some(game) and not game.has_player(name) {
+  game = @game else {
+    for _, edit outbox in @guests { outbox.add_counted_notice(notice) }
+    return
+  }
+
+  if not game.has_player(name) {
     if @watcher_notices >= max_watcher_notices { return }
     @watcher_notices += 1
   }
@@ -357,6 +371,13 @@ fn Outbox.with_events(take self, events: [Event], viewer: Name) -> Outbox {
 // A guest who is far behind misses the notice, or a flood of them could cost that guest their seat.
 fn Outbox.add_notice(edit self, notice: Str) {
   if @text.size + notice.size < max_size_for_notices { @add(notice) }
+}
+
+// A notice counts even if the guest is too far behind to be sent it.
+fn Outbox.add_counted_notice(edit self, notice: Str) {
+  if @notices > max_notices_between_games { return }
+  @add_notice(if @notices < max_notices_between_games { notice } else { words.more_notices })
+  @notices += 1
 }
 
 fn Outbox.send_home(edit self) {

@@ -25,7 +25,6 @@ test "a stranger who keeps coming and going can't put a slow reader out of their
   var room = Room()
   room.join("ann")
 
-  // Only between games are there enough notices to fill an outbox.
   for starts in [false, true] {
     if starts { room.run("ann", :start) }
     for _ in 0..2000 {
@@ -39,6 +38,23 @@ test "a stranger who keeps coming and going can't put a slow reader out of their
   outbox = room.take_output("ann")
   expect not outbox.is_last
   expect outbox.text.count(">> Your turn") == 4 and outbox.text.contains("=== Scores ===")
+}
+
+test "a guest who is 32 KB behind misses notices and the line about them, which still count" {
+  missed = each(19, 20, 21)
+  var room = Room()
+  room.join("ann")
+  while room.guests["ann"].text.size < 32 << 10 { room.run("ann", :help) }
+  backlog = copy room.guests["ann"].text
+  for _ in 0..missed { _ = room.come_or_go("eve") }
+  expect room.take_output("ann").text == backlog
+
+  notices = List.filled_by(3, _ => room.come_or_go("eve"))
+  expect room.take_output("ann").text == match missed {
+    19 => "{notices[0]}{words.more_notices}\n"
+    20 => "{words.more_notices}\n"
+    else => ""
+  }
 }
 
 // Anyone but Ann may come or go at any time, so a player can come back to watch, and a table can be

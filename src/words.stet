@@ -20,6 +20,7 @@ pub const not_seated = "! Sit down first: join TABLE NAME"
 pub const already_seated = "! You already have a seat."
 pub const how_to_start = "When everyone is here, type: start"
 pub const watching = "A game is under way. You can watch, and play in the next one."
+pub const more_notices = "People keep coming and going. To see who's here, type: who"
 pub const no_game = "! No game is under way. Type: start"
 pub const game_under_way = "! A game is already under way."
 pub const too_far_behind = "You fell too far behind. Goodbye."
