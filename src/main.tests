@@ -244,6 +244,47 @@ test "part of a line keeps the hour from running out, but only has five minutes,
   })
 }
 
+const too_long = "! That line is too long.\n"
+
+test "a guest hears the game while a long line is unfinished, and none of it is a command" {
+  size = each(300, 1_000_000)
+  with_server(() => {
+    seat("porch", ["ann", "bob"])
+    expect send("ann", "x".repeat(size)) == ""
+    if send("bob", "start\n").contains(">> Your turn") {
+      expect receive("ann").ends_with("-inch bass.\nIt's bob's turn.\n")
+      _ = send("bob", "whisper 17 ada bert\n")
+    }
+
+    expect receive("ann").contains(">> Your turn (4 left")
+    expect send("ann", " share 17 ada bert\n") == too_long
+    expect receive("bob") == ""
+    expect send("ann", "share 17 ada bert\n").starts_with("ann shares: 17 > Ada > Bert > ")
+  })
+}
+
+test "a guest with a long line unfinished hears turns run out, until five silent minutes are up" {
+  with_server(() => {
+    seat("porch", ["ann", "bob"])
+    began = checkpoint().at
+    _ = send("ann", "x".repeat(300))
+    _ = send("bob", "start\n")
+    expect receive("ann").contains("=== The reunion begins ===")
+    for minute in [2, 4] {
+      wait_until(began, minute, -2)
+      expect receive("ann") == ""
+      wait_until(began, minute, 2)
+      expect receive("ann").count("ran out of time, and loses the turn.\n") == 1
+    }
+
+    wait_until(began, 5, -2)
+    expect receive("ann") == ""
+    wait_until(began, 5, 1)
+    expect receive("ann") == "You dozed off. Goodbye.\n"
+    expect receive("bob").contains("ann has gone home.\n")
+  })
+}
+
 test "a shutdown says goodbye, and doesn't wait for an idle guest" {
   with_server(() => {
     seat("porch", ["ann"])
