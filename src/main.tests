@@ -285,6 +285,53 @@ test "a guest with a long line unfinished hears turns run out, until five silent
   })
 }
 
+// Ann and Cy watch Bob's game, in which he moves every 45 seconds. Cy types nothing. Ann's lines
+// come in pieces, and are spaces and then `who`, so that any tail of one would be a command.
+test "whatever I've left half typed, I hear all that someone who types nothing hears" (seed: u64) {
+  sizes = [1, 3, 126, 252, 253, 254, 256, 257, 258, 513, 20_000]
+  moves = ["a", "b", "c", "d"].flat_map(relative => ["hunch {relative} top", "share 17 ada bert"])
+  var rng = random.new(seed)
+  with_server(() => {
+    _ = send("bob", "join porch bob\nstart\n")
+    seat("porch", ["ann", "cy"])
+    began = checkpoint().at
+    var unfinished = 0, last_byte = 0
+    for step, move in moves + ["hunch e top", "bid 17"] {
+      now = 45 * step
+      wait_until(began, 0, now)
+      if unfinished > 0 and now - last_byte > 300 {
+        expect receive("ann") == "You dozed off. Goodbye.\n"
+        return
+      }
+
+      for _ in 0..rng.below(3) * rng.below(2) {
+        size = sizes[rng.below(sizes.size)]
+        expect send("ann", " ".repeat(size)) == ""
+        unfinished += size
+        last_byte = now
+      }
+
+      ends_line = rng.below(5) == 0
+      (before_move, after_move) = [("", "who\n"), ("who", "\r\n"), ("who\r", "\n")][rng.below(3)]
+      if ends_line { expect send("ann", before_move) == "" }
+      _ = send("bob", "{move}\n")
+      wait(10s)  // That's time for the unwinding, after the bid.
+      news = receive("cy")
+      expect not news.is_empty() and receive("ann") == news
+      if ends_line {
+        reply = if unfinished + "who".size > 256 {
+          too_long
+        } else {
+          "At the table: bob, ann, cy.\n"
+        }
+
+        expect send("ann", after_move) == reply
+        unfinished = 0
+      }
+    }
+  })
+}
+
 test "a shutdown says goodbye, and doesn't wait for an idle guest" {
   with_server(() => {
     seat("porch", ["ann"])
