@@ -30,6 +30,7 @@
 17. Looking back changes no game, and nothing of the last game shows in the next one's notes.
 18. However often others come and go between games, I get at most 21 lines about it, until I type `who` or
     a game ends.
+19. Nothing that I've left half typed keeps the game from reaching me.
 
 ## Other rules that a player would notice
 - Tables have no password, and nothing stops one person from taking two seats.
@@ -68,8 +69,9 @@
   to the next game.
 - Capitals are read as small letters. A name is 1 to 16 of a-z, 0-9, - and _. The start of a relative's
   name will do, but a habit's word has to be whole.
-- A line that's refused gets a reply that begins with `!`, and costs nothing. But a line of more than 256
-  bytes closes the connection if the player hasn't sat down yet.
+- A line that's refused gets a reply that begins with `!`, and costs nothing. A line of more than 256 bytes
+  is refused once, when it ends, and no part of it is a command. But it closes the connection if the player
+  hasn't sat down yet.
 - A connection is closed after 5 silent minutes without a seat or partway through a line, or when it
   falls 64 KB behind in reading or reads nothing of a backlog for a minute. A game doesn't put those off.
 - A seated guest is sent home after a silent hour. Any line, or part of one, starts the hour afresh. If

@@ -27,6 +27,7 @@ pub fn handle_connection(edit connection: Connection) {
   // Once the table has been told, `dozes_at` is none until the guest sends something.
   connection.idle_timeout = forever
   var dozes_at: MonotonicTime? = Clock.monotonic() + max_seated_silence
+  var is_overlong = false  // The line that's being typed is already too long.
   loop {
     outbox = seat.take_output()
     connection.send(outbox.text)
@@ -36,7 +37,7 @@ pub fn handle_connection(edit connection: Connection) {
     time_left = if dozes_at is some(time) { time - Clock.monotonic() } else { forever }
     if connection.wait_for_input_or(seat.notify(), time_left, () => seat.has_output()) is :input {
       if dozes_at is none { seat.change((edit room) => room.wake(seat.name)) }
-      answer_line(edit connection, seat)
+      answer_line(edit connection, seat, edit is_overlong)
       dozes_at = Clock.monotonic() + max_seated_silence
     } else if dozes_at is some(time) and Clock.monotonic() >= time {
       seat.change((edit room) => room.doze(seat.name))
@@ -45,8 +46,8 @@ pub fn handle_connection(edit connection: Connection) {
   }
 }
 
-fn answer_line(edit connection: Connection, seat: Seat) {
-  command = next_command(edit connection, seat) catch Mistake(mistake) {
+fn answer_line(edit connection: Connection, seat: Seat, edit is_overlong: Bool) {
+  command = next_command(edit connection, seat, edit is_overlong) catch Mistake(mistake) {
     return seat.change((edit room) => room.tell(seat.name, words.explain_mistake(mistake)))
   }
 
@@ -76,18 +77,21 @@ fn find_seat(edit connection: Connection) -> Seat? {
   }
 }
 
-// Returns none for a blank line, or if there's output to send first.
-fn next_command(edit connection: Connection, seat: Seat) -> Command? {
+// Returns none for a blank line or an unfinished one, so that no output waits for a line to end.
+fn next_command(edit connection: Connection, seat: Seat, edit is_overlong: Bool) -> Command? {
   line = connection.read_line_or(
     max_line_size,
     seat.notify(),
     () => seat.has_output(),
   ) catch :too_long {
-    connection.skip_line()
-    fail Mistake.line_too_long
-  }
+    // One byte of the line is kept, so that the listener goes on timing it as unfinished.
+    connection.skip(connection.buffered().find_or_end('\n') - 1)
+    is_overlong = true
+    return none
+  } else return none
 
-  command.parse(try line)
+  if replace(edit is_overlong, false) { fail Mistake.line_too_long }
+  command.parse(line)
 }
 
 // The listener calls this whenever a connection ends, unless handle_connection returned normally.

@@ -213,6 +213,17 @@ async def come_and_go_before_a_game():
     assert ann_heard.startswith(notices + more + OPENING), ann_heard
 
 
+async def play_with_a_line_unfinished(size):
+    (reader, writer), bob = await sit_down(f"long{size}", "ann"), await sit_down(f"long{size}", "bob")
+    writer.write(b"x" * size)
+    await writer.drain()
+    await asyncio.sleep(0.2)
+    await asyncio.wait_for(asyncio.gather(start_and_whisper(*bob), reader.readuntil(b" points)\n")), 5)
+    writer.write(b" share 17 ada bert\nshare 9 cora doug\n")
+    assert await reader.readline() == b"! That line is too long.\n"
+    assert (await reader.readline()).startswith(b"ann shares: 9 > Cora > Doug > ")
+
+
 async def play_and_check(table, name, table_size, guesses):
     check(name, guesses, *await play(table, name, table_size, guesses))
 
@@ -228,6 +239,8 @@ async def play_everywhere():
 
     # What follows is timed, so it has the server to itself.
     await asyncio.wait_for(come_and_go_before_a_game(), 50)
+    for size in (300, 1_000_000):
+        await asyncio.wait_for(play_with_a_line_unfinished(size), 50)
 
 
 server = subprocess.Popen(
