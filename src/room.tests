@@ -593,6 +593,20 @@ test "a total can be negative, and then the fish wins" {
   )
 }
 
+test "points that wrong hunches have cancelled aren't called unscored, in the ending or in notes" {
+  var room = room_for_hunches(["ann"])
+  for line in ["share 17 a b", "hunch ada half", "hunch bert half"] { room.enter("ann", line) }
+  for _ in 0..3 { room.enter("ann", "whisper 1 a b") }
+  last_lines = """
+
+      -2  ann: no bid; shared 1 (+2); hunches 2 (-4)
+    Nobody finished above 0. The fish wins.
+
+    """
+  expect room.hear_ending().ends_with(last_lines)
+  expect room.notes_of("ann").ends_with(last_lines)
+}
+
 test "a hunch still scores when its maker runs out of time" {
   var room = room_for_hunches()
   room.enter("ann", "hunch ada double")
