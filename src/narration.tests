@@ -1,6 +1,7 @@
 import random
 import ./family { Family, Telling }
 import ./fixtures { sample_family }
+import ./hunch { Hunch }
 import ./score { Player }
 
 test "a telling that changed nothing isn't called a stretch" {
@@ -29,6 +30,37 @@ test "the opening and the notes list each habit with its word" {
 
 expect winners_line([]) == "Nobody scored. The fish wins."
 expect winners_line(["ann", "bob"]) == "ann and bob share the win!"
+
+// Few shares and bids are drawn, so that totals are often tied, 0 or negative.
+test "an ending's last line says just what the totals above it show" (seed: u64) {
+  var rng = random.new(seed), players = Map<Name, Player>(), hunches = List<Hunch>()
+  for seat in 0..rng.between(1, 3) {
+    player = Name("p{seat}")
+    bid: Length? = if rng.below(4) == 0 { Length(rng.between(10, 20)) } else { none }
+    players[player] = Player { shares: Size(rng.below(3)), bid }
+    for relative in rng.sample(Relative.all, rng.below(4)) {
+      hunches.push(Hunch { player, relative, habit: Habit.all[rng.below(10)], is_on_turn: true })
+    }
+  }
+
+  ending = Ending(sample_family, sample_family.tell(12, [:ada, :doug], 20), players, hunches)
+  lines = narrate(:ended(ending), "p0").lines()
+  totals = lines[lines.size - 1 - players.size..lines.size - 1].map(line => {
+    (total, rest) = line.trim().cut_text("  ")
+    (total.to_int() else panic("a total comes first"), Text((rest else "").cut(':').0))
+  })
+
+  best = totals.map(((total, _)) => total).max() else panic("someone played")
+  leaders = totals.filter(((total, _)) => total == best).map(((_, name)) => name)
+  expect lines.last()
+    == if best <= 0 {
+      "Nobody finished above 0. The fish wins."
+    } else if leaders.size == 1 {
+      "{leaders[0]} wins!"
+    } else {
+      "{leaders.join(" and ")} share the win!"
+    }
+}
 
 test "the scoreboard shows each player's own bid and shares" {
   story = sample_family.tell(12, [:ada, :doug], 20)
