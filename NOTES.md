@@ -65,8 +65,8 @@
   `help` tells every player of it.
 - A bid above 60 is right if it would produce the tale.
 - The ending lists every catch of 1 to 60 inches that would have been right, and any longer bid that was.
-- Tied players share the win, but nobody wins with 0 points or fewer. Points and hunches don't carry over
-  to the next game.
+- Tied players share the win, but nobody wins with 0 points or fewer. The ending then says, "Nobody finished
+  above 0. The fish wins." Points and hunches don't carry over to the next game.
 - Capitals are read as small letters. A name is 1 to 16 of a-z, 0-9, - and _. The start of a relative's
   name will do, but a habit's word has to be whole.
 - A line that's refused gets a reply that begins with `!`, and costs nothing. A line of more than 256 bytes

@@ -203,7 +203,7 @@ fn signed(points: Int) -> Text {
 
 fn winners_line(winners: [Name]) -> Text {
   match winners {
-    [] => "Nobody scored. The fish wins."
+    [] => "Nobody finished above 0. The fish wins."
     [winner] => "{winner} wins!"
     else => "{winners.join(" and ")} share the win!"
   }

@@ -28,7 +28,7 @@ test "the opening and the notes list each habit with its word" {
   ]
 }
 
-expect winners_line([]) == "Nobody scored. The fish wins."
+expect winners_line([]) == "Nobody finished above 0. The fish wins."
 expect winners_line(["ann", "bob"]) == "ann and bob share the win!"
 
 // Few shares and bids are drawn, so that totals are often tied, 0 or negative.

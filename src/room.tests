@@ -548,7 +548,7 @@ test "the ending judges each hunch in the order made, and the next game begins w
     === Scores ===
        0  ann: no bid; shared 0 (+0)
        0  bob: no bid; shared 0 (+0)
-    Nobody scored. The fish wins.
+    Nobody finished above 0. The fish wins.
 
     """
 
@@ -581,7 +581,7 @@ test "an ending has no hunches if only a leaver made any" {
   room.enter("ann", "hunch ada double")
   room.leave("ann")
   expect room.hear_ending()
-    == "\n=== Scores ===\n   0  bob: no bid; shared 0 (+0)\nNobody scored. The fish wins.\n"
+    == "\n=== Scores ===\n   0  bob: no bid; shared 0 (+0)\nNobody finished above 0. The fish wins.\n"
 }
 
 test "a total can be negative, and then the fish wins" {
@@ -589,7 +589,7 @@ test "a total can be negative, and then the fish wins" {
   room.enter("ann", "hunch ada half")
   for _ in 0..4 { room.enter("ann", "whisper 1 a b") }
   expect room.hear_ending().ends_with(
-    "\n  -2  ann: no bid; shared 0 (+0); hunches 1 (-2)\nNobody scored. The fish wins.\n"
+    "\n  -2  ann: no bid; shared 0 (+0); hunches 1 (-2)\nNobody finished above 0. The fish wins.\n"
   )
 }
 
