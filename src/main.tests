@@ -182,10 +182,7 @@ fn wait_until(began: Int, minute: Int, second: Int) {
 
 // In each minute, Ann may type a line at 0 seconds, Bob may start a game at 20, and Ann's
 // connection is checked at 50. Nobody moves, so a game takes 19 minutes and about 10 seconds.
-test "a guest is sent home just when they've been silent for an hour and no game is on" (
-  seed: u64,
-) {
-  set_time_limit(120s)
+fn check_silent_hours(seed: u64) {
   lines = ["", "who", "woh", "notes", "bid 0", "x".repeat(300)]
   var rng = random.new(seed)
   with_server(() => {
@@ -228,6 +225,19 @@ test "a guest is sent home just when they've been silent for an hour and no game
       }
     }
   })
+}
+
+test "a guest is sent home just when they've been silent for an hour and no game is on" (
+  seed: u64,
+) {
+  set_time_limit(120s)
+  check_silent_hours(seed)
+}
+
+// With these seeds, Ann types `notes` between games and is later sent home.
+test "a guest who has looked back over a game is sent home in the same way" {
+  set_time_limit(120s)
+  check_silent_hours(each(200, 14270822583009307706))
 }
 
 test "part of a line keeps the hour from running out, but only has five minutes, even in a game" {
