@@ -184,6 +184,7 @@ fn wait_until(began: Int, minute: Int, second: Int) {
 // connection is checked at 50. Nobody moves, so a game takes 19 minutes and about 10 seconds.
 fn check_silent_hours(seed: u64) {
   lines = ["", "who", "woh", "notes", "bid 0", "x".repeat(300)]
+  anns_score = "  ann: no bid;"
   var rng = random.new(seed)
   with_server(() => {
     seat("porch", ["ann", "bob"])
@@ -199,7 +200,11 @@ fn check_silent_hours(seed: u64) {
       }
 
       if types {
-        heard.add(send("ann", "{lines[rng.below(lines.size)]}\n"))
+        line = lines[rng.below(lines.size)]
+        answer = send("ann", "{line}\n")
+        looks_back = line == "notes" and games > 0 and game_ends is none
+        expect answer.count(anns_score) == if looks_back { 1 } else { 0 }
+        heard.add(answer)
         last_line = minute
       }
 
@@ -213,16 +218,15 @@ fn check_silent_hours(seed: u64) {
       }
 
       wait_until(began, minute, 50)
-      if game_ends == minute { game_ends = none }
       reply = write_bytes("ann", "", 1s)
-      heard.add(reply.bytes().utf8_lossy())
+      news = reply.bytes().utf8_lossy()
+      expect news.count(anns_score) == if game_ends == minute { 1 } else { 0 }
+      if game_ends == minute { game_ends = none }
+      heard.add(news)
       is_sent_home = has_dozed_off and game_ends is none
       expect heard.ends_with("You dozed off. Goodbye.\n") == is_sent_home
       expect reply.is_closed() == is_sent_home
-      if is_sent_home {
-        expect heard.count("  ann: no bid;") == games
-        return
-      }
+      if is_sent_home { return }
     }
   })
 }
