@@ -16,10 +16,13 @@ const max_size_for_notices = max_outbox_size / 2
 const max_watcher_notices = 10
 const max_notices_between_games = 20
 
+// The last of these is the line that says there are more.
+pub type NoticeCount = Int where 0 <= it <= max_notices_between_games + 1
+
 pub data Outbox {
-  text: Text = "",        // This is waiting to be sent.
-  is_last: Bool = false,  // If this is set, the connection ends after the text.
-  notices: Size = 0,      // Lines about coming and going, since `who` or the end of a game.
+  text: Text = "",           // This is waiting to be sent.
+  is_last: Bool = false,     // If this is set, the connection ends after the text.
+  notices: NoticeCount = 0,  // Lines about coming and going, since `who` or the end of a game.
 }
 
 pub type JoinRefusal = name_taken | table_full
@@ -39,6 +42,15 @@ pub type Room {
   claim every method { @game is none or @watcher_notices >= old @watcher_notices }
   claim every method except [join, try_to_join, leave, unseat, announce] {
     @game is none or @watcher_notices == old @watcher_notices
+  }
+  // Between games, each guest has 21 lines about coming and going. Only that spends them, and
+  // nothing gives one back but the guest's own `who`, in `run`, or the end of a game.
+  claim every method except [run, start, begin] {
+    if old @game is none {
+      every name, before in old @guests {
+        not @guests.has(name) or @guests[name].notices >= before.notices
+      }
+    }
   }
   // No run of games keeps an absent guest seated: between games every dozer has been sent home, and
   // only waking in time or leaving stops them being one.
@@ -88,6 +100,7 @@ pub fn Room.join(edit self, name: Name) {
 
   claim if succeeds { has_joined(old self, name, self) }
   claim every guest, before in old @guests { leaves_room_for_game(before, @guests[guest]) }
+  claim if old @game is none { counts_each_line(old self, self) }
 
   if @guests.has(name) { fail JoinRefusal.name_taken }
   if @guests.size >= max_guests { fail JoinRefusal.table_full }
@@ -103,6 +116,7 @@ pub fn Room.join(edit self, name: Name) {
 // Does nothing if the guest has already left.
 pub fn Room.leave(edit self, name: Name) {
   claim has_left(old self, name, self)
+  claim if old @game is none { counts_each_line(old self, self) }
 
   if not @guests.has(name) { return }
   @unseat(name)
@@ -161,7 +175,7 @@ pub fn Room.run(edit self, name: Name, command: Command) {
     :join(_, _) => has_told(old self, name, words.already_seated, self)
     :start => has_started(old self, name, self)
     :help => has_told(old self, name, words.help(), self)
-    :who => has_told(old self, name, words.guest_list((old @guests).keys()), self)
+    :who => has_listed_guests(old self, name, self)
     :notes => if old @game is some(game) {
       has_told(old self, name, narration.notes(game.events_seen_by(name), name), self)
     } else if old @last_game is some(recap) {
@@ -173,6 +187,11 @@ pub fn Room.run(edit self, name: Name, command: Command) {
   }
 
   claim if command is :hunch(_, _) | :notes { @deadline == old @deadline }
+  claim if old @game is none and @game is none and old @guests.has(name) {
+    every guest, before in old @guests {
+      @guests[guest].notices == if guest == name and command is :who { 0 } else { before.notices }
+    }
+  }
 
   match command {
     :join(_, _) => @tell(name, words.already_seated)

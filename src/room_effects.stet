@@ -18,6 +18,18 @@ spec fn has_told(before: Room, name: Name, message: Str, after: Room) -> Bool {
     }
 }
 
+// One guest has been told who is at the table, and their count of notices starts afresh.
+spec fn has_listed_guests(before: Room, name: Name, after: Room) -> Bool {
+  after.guests.keys() == before.guests.keys()
+    and identical(after, Room { ..before, guests: after.guests })
+    and before.guests.get(name) is some(outbox)
+    and after_message(outbox, words.guest_list(before.guests.keys())) is some(told)
+    and after.guests.get(name) == Outbox { ..told, notices: 0 }
+    and every other: Name {
+      other == name or after.guests.get(other) == before.guests.get(other)
+    }
+}
+
 // Each guest has been sent their own view of the game's new events, and nothing else about it.
 spec fn has_followed(before: Room, game: Game, from: Size, after: Room) -> Bool {
   after.guests.keys() == before.guests.keys()
@@ -76,18 +88,40 @@ spec fn leaves_room_for_game(before: Outbox, after: Outbox) -> Bool {
     and after.text.size <= max(before.text.size, max_outbox_size - (32 << 10))
 }
 
+// Each guest who stayed has been sent nothing, or else their count of notices has gone up.
+spec fn counts_each_line(before: Room, after: Room) -> Bool {
+  every name, one in before.guests {
+    if after.guests.get(name) is some(other) {
+      other.text == one.text or other.notices == one.notices + 1
+    }
+  }
+}
+
 spec fn is_watcher(room: Room, name: Name) -> Bool {
   room.game is some(game) and not game.has_player(name)
 }
 
-// What an outbox holds once this guest has come or gone. Only a watcher can go unannounced, and
-// only after the game's first ten notices about watchers.
+// What an outbox holds once this guest has come or gone. During a game, only a watcher can go
+// unannounced, and only after its first ten notices about watchers.
 spec fn after_announcement(room: Room, name: Name, notice: Str, before: Outbox) -> Outbox? {
-  if is_watcher(room, name) and room.watcher_notices >= 10 {
+  if room.game is none {
+    after_counting(before, notice)
+  } else if is_watcher(room, name) and room.watcher_notices >= 10 {
     before
   } else {
     after_notice(before, notice)
   }
+}
+
+// Between games, a guest is told of the first twenty, and hears another line in place of the 21st.
+spec fn after_counting(before: Outbox, notice: Str) -> Outbox? {
+  told = try match before.notices {
+    0..=19 => after_notice(before, notice)
+    20 => after_notice(before, words.more_notices)
+    else => return before
+  }
+
+  Outbox { ..told, notices: before.notices + 1 }
 }
 
 spec fn notices_after(room: Room, name: Name) -> Int {
@@ -141,7 +175,8 @@ spec fn after_following(
   told = try after_news(before, game, from, viewer)
   if not game.is_over() { return told }
   reminded = try after_notice(told, words.how_to_start)
-  if is_dozer { after_dozing(reminded) } else { reminded }
+  afresh = Outbox { ..reminded, notices: 0 }
+  if is_dozer { after_dozing(afresh) } else { afresh }
 }
 
 spec fn after_dozing(before: Outbox) -> Outbox? {
