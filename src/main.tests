@@ -789,3 +789,99 @@ test "until the bidding closes, a hunch's habit changes nothing but its own word
     expect transcripts_with_hunch(habit) == (reworded, others)
   }
 }
+
+test "a name has up to 16 characters, and is held at one table only" {
+  welcome = "Welcome, a-b_0123456789ab. At the table: a-b_0123456789ab.\n{words.how_to_start}\n"
+  with_server(() => {
+    for connection in ["one", "other"] { _ = receive(connection) }
+    expect send("one", "join porch a-b_0123456789abc\n")
+      == "! Type: join TABLE NAME (each up to 16 of a-z, 0-9, - and _)\n"
+    expect send("one", "join A-B_0123456789AB A-B_0123456789AB\n") == welcome
+    expect send("other", "join dock a-b_0123456789ab\n") == welcome
+  })
+}
+
+test "a one-word command with more words after it is refused, and does nothing" {
+  with_server(() => {
+    seat("porch", ["ann", "bob"])
+    for line in ["start now", "notes please", "who is here", "help me", "quit now"] {
+      expect send("ann", "{line}\n") == "! That isn't a command. Type: help\n"
+    }
+
+    expect receive("bob") == ""
+    expect send("ann", "notes\nwho\n")
+      == "! No game is under way. Type: start\nAt the table: ann, bob.\n"
+  })
+}
+
+test "a full table hears nothing of whoever it turns away, who can sit down once a seat is free" {
+  guests = ["a", "b", "c", "d", "e", "f"]
+  with_server(() => {
+    seat("full", guests)
+    _ = receive("newcomer")
+    expect send("newcomer", "join full a\n") == "! Someone at that table has that name.\n"
+    expect send("newcomer", "join full g\n") == "! That table is full.\n"
+    for guest in guests { expect receive(guest) == "" }
+    _ = send("a", "quit\n")
+    expect first_line(send("newcomer", "join full g\n"))
+      == "Welcome, g. At the table: b, c, d, e, f, g."
+  })
+}
+
+// Ann plays alone, and whispers on all four of her turns.
+fn whisper_alone_to_the_bidding() {
+  seat("porch", ["ann"])
+  _ = send("ann", "start\n")
+  expect send("ann", "whisper 17 ada bert\n".repeat(4)).contains("=== Grandfather's fish ===")
+}
+
+test "once Grandfather's fish has arrived, it's too late to whisper or share" {
+  too_late = "! It's too late for that. Grandfather's fish has arrived.\n"
+  with_server(() => {
+    whisper_alone_to_the_bidding()
+    for voice in ["share", "whisper"] { expect send("ann", "{voice} 17 ada bert\n") == too_late }
+    expect send("ann", "bid 5000\n").ends_with("The bids: ann 5000.\n")
+    expect send("ann", "share 17 ada bert\n") == too_late
+    wait(10s)
+    expect receive("ann").contains("\n   0  ann: bid 5000, wrong (+0); shared 0 (+0)\n")
+  })
+}
+
+test "notes during the unwinding have the tellings so far, and none that are to come" {
+  with_server(() => {
+    whisper_alone_to_the_bidding()
+    _ = send("ann", "bid 5000\n")
+    telling = write_bytes("ann", "", 3s).bytes().utf8_lossy()
+    expect telling.count("\n") == 2 and telling.count("had heard") == 1
+
+    notes = send("ann", "notes\n")
+    expect notes.starts_with("=== Your notes ===\n") and notes.count("had heard") == 1
+    expect notes.ends_with("\nYou bid 5000 inches.\nThe bids: ann 5000.\n{telling}")
+
+    wait(10s)
+    rest = receive("ann")
+    expect rest.count("had heard") == 2 and rest.contains("=== Scores ===")
+  })
+}
+
+test "players who tie share the win, and are listed in the order of play" {
+  with_server(() => {
+    seat("porch", ["ann", "bob", "cy"])
+    order = send("ann", "start\n").cut_text("Players: ").1?.cut('.').0.split_text(", ")
+    [first, second, third] = order else panic("the opening lists the players")
+    for line in List.filled(3, "share 1 ada bert") + ["bid 999999"] {
+      for player in [first, second, third] { _ = send(player, "{line}\n") }
+    }
+
+    wait(10s)
+    expect receive("ann").ends_with("""
+      === Scores ===
+         6  {first}: bid 999999, wrong (+0); shared 3 (+6)
+         6  {second}: bid 999999, wrong (+0); shared 3 (+6)
+         6  {third}: bid 999999, wrong (+0); shared 3 (+6)
+      {first} and {second} and {third} share the win!
+      {words.how_to_start}
+
+      """)
+  })
+}
