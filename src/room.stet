@@ -109,8 +109,8 @@ pub fn Room.join(edit self, name: Name) {
   if edit @last_game is some(recap) { recap.disown(name) }
   @announce(name, words.arrival(name))
   @guests[name] = Outbox {}
-  @tell(name, words.welcome(name, @guests.keys()))
-  @tell(name, if @game is none { words.how_to_start } else { words.watching })
+  @send(name, words.welcome(name, @guests.keys()))
+  @send(name, if @game is none { words.how_to_start } else { words.watching })
 }
 
 // Does nothing if the guest has already left.
@@ -126,7 +126,7 @@ pub fn Room.leave(edit self, name: Name) {
 fn Room.unseat(edit self, name: Name) {
   claim @guests.keys() == (old @guests).keys().filter(guest => guest != name)
     and not @guests.has(name)
-  claim identical(@game, old @game) and @watcher_notices == notices_after(old self, name)
+  claim identical(@game, old @game) and @watcher_notices == watcher_notices_after(old self, name)
   claim every guest: Name {
     @dozers.has(guest) == (guest != name and old @dozers.has(guest))
   }
@@ -172,16 +172,16 @@ pub fn Room.run(edit self, name: Name, command: Command) {
       has_moved(old self, name, :tell(name, voice, caught, chain), self)
     :hunch(relative, habit) => has_moved(old self, name, :hunch(name, relative, habit), self)
     :bid(length) => has_moved(old self, name, :bid(name, length), self)
-    :join(_, _) => has_told(old self, name, words.already_seated, self)
+    :join(_, _) => has_sent(old self, name, words.already_seated, self)
     :start => has_started(old self, name, self)
-    :help => has_told(old self, name, words.help(), self)
+    :help => has_sent(old self, name, words.help(), self)
     :who => has_listed_guests(old self, name, self)
     :notes => if old @game is some(game) {
-      has_told(old self, name, narration.notes(game.events_seen_by(name), name), self)
+      has_sent(old self, name, narration.notes(game.events_seen_by(name), name), self)
     } else if old @last_game is some(recap) {
-      has_told(old self, name, narration.notes_on_last_game(recap.events_seen_by(name), name), self)
+      has_sent(old self, name, narration.notes_on_last_game(recap.events_seen_by(name), name), self)
     } else {
-      has_told(old self, name, words.no_game, self)
+      has_sent(old self, name, words.no_game, self)
     }
     :quit => identical(@game, old @game)
   }
@@ -194,7 +194,7 @@ pub fn Room.run(edit self, name: Name, command: Command) {
   }
 
   match command {
-    :join(_, _) => @tell(name, words.already_seated)
+    :join(_, _) => @send(name, words.already_seated)
     :start => @start(name)
     :tell(voice, caught, chain) =>
       @make_move(name, (edit game) => game.tell(name, voice, caught, chain))
@@ -202,20 +202,20 @@ pub fn Room.run(edit self, name: Name, command: Command) {
       @make_move(name, (edit game) => game.make_hunch(name, relative, habit))
     :bid(length) => @make_move(name, (edit game) => game.bid(name, length))
     :notes => @show_notes(name)
-    :help => @tell(name, words.help())
+    :help => @send(name, words.help())
     :who => {
-      @tell(name, words.guest_list(@guests.keys()))
+      @send(name, words.guest_list(@guests.keys()))
       @guests[name].notices = 0
     }
     :quit => {
-      @tell(name, words.farewell)
+      @send(name, words.farewell)
       @guests[name].is_last = true
     }
   }
 }
 
 fn Room.start(edit self, starter: Name) {
-  if @game is not none { return @tell(starter, words.game_under_way) }
+  if @game is not none { return @send(starter, words.game_under_way) }
 
   // Between games, a dozer has a seat only until their goodbye has been sent.
   if @dozers.has(starter) { return }
@@ -243,11 +243,11 @@ fn Room.begin(edit self, players: [Name], deal: Deal) {
 
 fn Room.show_notes(edit self, name: Name) {
   if @game is some(game) {
-    @tell(name, narration.notes(game.events_seen_by(name), name))
+    @send(name, narration.notes(game.events_seen_by(name), name))
   } else if @last_game is some(recap) {
-    @tell(name, narration.notes_on_last_game(recap.events_seen_by(name), name))
+    @send(name, narration.notes_on_last_game(recap.events_seen_by(name), name))
   } else {
-    @tell(name, words.no_game)
+    @send(name, words.no_game)
   }
 }
 
@@ -273,8 +273,8 @@ fn Room.time_out(edit self) {
 
 // Makes a guest's move, or tells them why they can't.
 fn Room.make_move(edit self, name: Name, move: fn(edit Game) fails Refusal) {
-  if @game is none { return @tell(name, words.no_game) }
-  @play(move) catch refusal { @tell(name, words.explain_refusal(refusal)) }
+  if @game is none { return @send(name, words.no_game) }
+  @play(move) catch refusal { @send(name, words.explain_refusal(refusal)) }
 }
 
 // Changes the game that's under way, and tells everyone what came of it.
@@ -341,8 +341,8 @@ pub fn Room.take_output(edit self, name: Name) -> Outbox {
   Outbox { text: replace(edit outbox.text, ""), is_last: outbox.is_last }
 }
 
-pub fn Room.tell(edit self, name: Name, message: Str) {
-  claim has_told(old self, name, message, self)
+pub fn Room.send(edit self, name: Name, message: Str) {
+  claim has_sent(old self, name, message, self)
 
   @guests[name].add(message)
 }
@@ -351,7 +351,8 @@ pub fn Room.tell(edit self, name: Name, message: Str) {
 // would bury a prompt or an ending. A game has one limit for the table, on notices about watchers,
 // and between games each guest has their own.
 fn Room.announce(edit self, name: Name, notice: Str) {
-  claim @guests.keys() == (old @guests).keys() and @watcher_notices == notices_after(old self, name)
+  claim @guests.keys() == (old @guests).keys()
+    and @watcher_notices == watcher_notices_after(old self, name)
   claim identical(self, Room { ..old self, guests: @guests, watcher_notices: @watcher_notices })
   claim every guest, before in old @guests {
     after_announcement(old self, name, notice, before) == @guests[guest]

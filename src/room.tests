@@ -399,7 +399,7 @@ fn room_for_hunches(players: [Name] = ["ann", "bob"]) -> Room {
 
 // Answers a line as a connection does.
 fn Room.enter(edit self, name: Name, line: Str) {
-  given = command.parse(line) catch mistake { return @tell(name, words.explain_mistake(mistake)) }
+  given = command.parse(line) catch mistake { return @send(name, words.explain_mistake(mistake)) }
   @run(name, given else panic("the line isn't blank"))
 }
 

@@ -5,7 +5,7 @@ part of room
 import ./game { Change, has_disowned, is_kept_as, outcome_of }
 
 // One guest has been sent the message, and nothing else has changed.
-spec fn has_told(before: Room, name: Name, message: Str, after: Room) -> Bool {
+spec fn has_sent(before: Room, name: Name, message: Str, after: Room) -> Bool {
   after.guests.keys() == before.guests.keys()
     and identical(after.game, before.game)
     and identical(after.last_game, before.last_game)
@@ -58,10 +58,10 @@ spec fn has_played(before: Room, change: Change, after: Room) -> Bool {
 
 // A move is played, or else only the guest who tried it is told why not.
 spec fn has_moved(before: Room, name: Name, change: Change, after: Room) -> Bool {
-  game = before.game else return has_told(before, name, words.no_game, after)
+  game = before.game else return has_sent(before, name, words.no_game, after)
   outcome = outcome_of(game, change) else return false
   if outcome.refusal is some(refusal) {
-    has_told(before, name, words.explain_refusal(refusal), after)
+    has_sent(before, name, words.explain_refusal(refusal), after)
   } else {
     has_played(before, change, after)
   }
@@ -70,7 +70,7 @@ spec fn has_moved(before: Room, name: Name, change: Change, after: Room) -> Bool
 // Everyone is dealt in but the dozers, and a dozer can't start a game.
 spec fn has_started(before: Room, starter: Name, after: Room) -> Bool {
   if before.game is not none {
-    return has_told(before, starter, words.game_under_way, after)
+    return has_sent(before, starter, words.game_under_way, after)
   }
 
   if before.dozers.has(starter) { return identical(after, before) }
@@ -124,7 +124,7 @@ spec fn after_counting(before: Outbox, notice: Str) -> Outbox? {
   Outbox { ..told, notices: before.notices + 1 }
 }
 
-spec fn notices_after(room: Room, name: Name) -> Int {
+spec fn watcher_notices_after(room: Room, name: Name) -> Int {
   if is_watcher(room, name) { min(room.watcher_notices + 1, 10) } else { room.watcher_notices }
 }
 
@@ -132,7 +132,7 @@ spec fn has_joined(before: Room, name: Name, after: Room) -> Bool {
   identical(after.game, before.game)
     and has_disowned(before.last_game, name, after.last_game)
     and identical(after.dozers, before.dozers)
-    and after.watcher_notices == notices_after(before, name)
+    and after.watcher_notices == watcher_notices_after(before, name)
     and after_message(Outbox {}, words.welcome(name, after.guests.keys())) is some(welcomed)
     and after.guests.get(name) == after_message(
       welcomed,

@@ -214,8 +214,8 @@ pub fn sending_keeps_secrets(
   proved require rooms_look_alike(a, b, viewer)
   claim result
 
-  a.tell(name, message)
-  b.tell(name, message)
+  a.send(name, message)
+  b.send(name, message)
   proof_only(rooms_look_alike(a, b, viewer))
 }
 

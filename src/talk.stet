@@ -48,7 +48,7 @@ pub fn handle_connection(edit connection: Connection) {
 
 fn answer_line(edit connection: Connection, seat: Seat, edit is_overlong: Bool) {
   command = next_command(edit connection, seat, edit is_overlong) catch Mistake(mistake) {
-    return seat.change((edit room) => room.tell(seat.name, words.explain_mistake(mistake)))
+    return seat.change((edit room) => room.send(seat.name, words.explain_mistake(mistake)))
   }
 
   if command is some(given) { seat.change((edit room) => room.run(seat.name, given)) }
