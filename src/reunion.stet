@@ -4,7 +4,8 @@ import clock { Rerunnable }
 import shared_state { SharedState, Table, Visitor }
 import tasks
 import ./name { Name }
-import ./room { Outbox, Room }
+import ./outbox { Outbox }
+import ./room { Room }
 
 const clock_interval = 250ms
 const table_changed = tasks.Notify.new()

@@ -8,27 +8,25 @@ import ./event { Event }
 import ./game { Game, Recap, Refusal }
 import ./name { Name }
 import ./narration
+import ./outbox { Outbox }
 import ./words
 
 pub const max_guests = 6
-const max_outbox_size = 64 << 10  // A client that falls further behind than this is disconnected.
-const max_size_for_notices = max_outbox_size / 2
 const max_watcher_notices = 10
 const max_notices_between_games = 20
 
 // The last of these is the line that says there are more.
-pub type NoticeCount = Int where 0 <= it <= max_notices_between_games + 1
+type NoticeCount = Int where 0 <= it <= max_notices_between_games + 1
 
-pub data Outbox {
-  text: Text = "",           // This is waiting to be sent.
-  is_last: Bool = false,     // If this is set, the connection ends after the text.
-  notices: NoticeCount = 0,  // Lines about coming and going, since `who` or the end of a game.
+data Guest {
+  outbox: Outbox = Outbox {},
+  notices_between_games: NoticeCount = 0,  // This starts afresh at `who`, and when a game ends.
 }
 
 pub type JoinRefusal = name_taken | table_full
 
 pub type Room {
-  guests: Map<Name, Outbox> = Map(),
+  guests: Map<Name, Guest> = Map(),
   game: Game? = none,               // A game is dropped as soon as it's over.
   last_game: Recap? = none,         // This is kept from a game's ending until the next begins.
   deadline: MonotonicTime? = none,  // This is set while there's a game.
@@ -48,14 +46,14 @@ pub type Room {
   claim every method except [run, start, begin] {
     if old @game is none {
       every name, before in old @guests {
-        not @guests.has(name) or @guests[name].notices >= before.notices
+        not @guests.has(name) or @guests[name].notices_between_games >= before.notices_between_games
       }
     }
   }
   // No run of games keeps an absent guest seated: between games every dozer has been sent home, and
   // only waking in time or leaving stops them being one.
   claim every name in @dozers {
-    @guests.has(name) and (@game is not none or @guests[name].is_last)
+    @guests.has(name) and (@game is not none or @guests[name].outbox.is_last)
   }
   claim every method except [wake] {
     every name in old @dozers { @dozers.has(name) or not @guests.has(name) }
@@ -108,7 +106,7 @@ pub fn Room.join(edit self, name: Name) {
   // Anyone can take the name of a player who has left, so it doesn't bring their secrets with it.
   if edit @last_game is some(recap) { recap.disown(name) }
   @announce(name, words.arrival(name))
-  @guests[name] = Outbox {}
+  @guests[name] = Guest {}
   @send(name, words.welcome(name, @guests.keys()))
   @send(name, if @game is none { words.how_to_start } else { words.watching })
 }
@@ -156,14 +154,14 @@ pub fn Room.doze(edit self, name: Name) {
 
 // The guest has broken their silence. That's too late if they've already been sent home.
 pub fn Room.wake(edit self, name: Name) {
-  claim @dozers.has(name) == old (@dozers.has(name) and @guests[name].is_last)
+  claim @dozers.has(name) == old (@dozers.has(name) and @guests[name].outbox.is_last)
   claim every other: Name {
     other == name or @dozers.has(other) == old @dozers.has(other)
   }
 
   claim identical(self, Room { ..old self, dozers: @dozers })
 
-  if not @guests[name].is_last { @dozers.swap_remove(name) }
+  if not @guests[name].outbox.is_last { @dozers.swap_remove(name) }
 }
 
 pub fn Room.run(edit self, name: Name, command: Command) {
@@ -189,7 +187,8 @@ pub fn Room.run(edit self, name: Name, command: Command) {
   claim if command is :hunch(_, _) | :notes { @deadline == old @deadline }
   claim if old @game is none and @game is none and old @guests.has(name) {
     every guest, before in old @guests {
-      @guests[guest].notices == if guest == name and command is :who { 0 } else { before.notices }
+      @guests[guest].notices_between_games
+        == if guest == name and command is :who { 0 } else { before.notices_between_games }
     }
   }
 
@@ -205,12 +204,9 @@ pub fn Room.run(edit self, name: Name, command: Command) {
     :help => @send(name, words.help())
     :who => {
       @send(name, words.guest_list(@guests.keys()))
-      @guests[name].notices = 0
+      @guests[name].notices_between_games = 0
     }
-    :quit => {
-      @send(name, words.farewell)
-      @guests[name].is_last = true
-    }
+    :quit => @guests[name].outbox.add_goodbye(words.farewell)
   }
 }
 
@@ -304,7 +300,7 @@ fn Room.follow_events(edit self, from: Size) {
   if game.time_limit_since(from) is some(limit) { @deadline = Clock.monotonic() + limit }
   if game.is_over() {
     @post_notice(words.how_to_start)
-    for _, edit outbox in @guests { outbox.notices = 0 }
+    for _, edit guest in @guests { guest.notices_between_games = 0 }
     send_home(edit @guests, @dozers)
     @last_game = game.recap()
     @game = none
@@ -313,38 +309,34 @@ fn Room.follow_events(edit self, from: Size) {
   }
 }
 
-fn send_home(edit guests: Map<Name, Outbox>, dozers: Set<Name>) {
+fn send_home(edit guests: Map<Name, Guest>, dozers: Set<Name>) {
   claim guests.keys() == (old guests).keys()
   claim every name, before in old guests {
     guests.get(name) == if dozers.has(name) { after_dozing(before) } else { before }
   }
 
-  for name, edit outbox in guests {
-    if dozers.has(name) { outbox.send_home() }
+  for name, edit guest in guests {
+    if dozers.has(name) { guest.send_home() }
   }
 }
 
-fn narrate_to(edit guests: Map<Name, Outbox>, game: Game, from: Size) {
+fn narrate_to(edit guests: Map<Name, Guest>, game: Game, from: Size) {
   claim guests.keys() == (old guests).keys()
   claim every name, before in old guests { after_news(before, game, from, name) == guests[name] }
 
-  for name, edit outbox in guests {
-    outbox = outbox.with_events(game.events_seen_by(name, from), name)
+  for name, edit guest in guests {
+    guest = guest.with_events(game.events_seen_by(name, from), name)
   }
 }
 
-pub fn Room.has_output(self, name: Name) -> Bool { not @guests[name].text.is_empty() }
+pub fn Room.has_output(self, name: Name) -> Bool { not @guests[name].outbox.text.is_empty() }
 
-// `is_last` stays set, so a goodbye can't be taken back while it's being sent.
-pub fn Room.take_output(edit self, name: Name) -> Outbox {
-  edit outbox = @guests[name]
-  Outbox { text: replace(edit outbox.text, ""), is_last: outbox.is_last }
-}
+pub fn Room.take_output(edit self, name: Name) -> Outbox { @guests[name].outbox.drain() }
 
 pub fn Room.send(edit self, name: Name, message: Str) {
   claim has_sent(old self, name, message, self)
 
-  @guests[name].add(message)
+  @guests[name].outbox.add(message)
 }
 
 // Tells everyone that a guest has come or gone, unless they've had enough of that. A flood of it
@@ -361,7 +353,7 @@ fn Room.announce(edit self, name: Name, notice: Str) {
   claim every guest, before in old @guests { leaves_room_for_game(before, @guests[guest]) }
 
   game = @game else {
-    for _, edit outbox in @guests { outbox.add_counted_notice(notice) }
+    for _, edit guest in @guests { guest.add_counted_notice(notice) }
     return
   }
 
@@ -380,33 +372,20 @@ fn Room.post_notice(edit self, notice: Str) {
   claim every name, before in old @guests { after_notice(before, notice) == @guests[name] }
   claim every name, before in old @guests { leaves_room_for_game(before, @guests[name]) }
 
-  for _, edit outbox in @guests { outbox.add_notice(notice) }
+  for _, edit guest in @guests { guest.outbox.add_unless_behind(notice) }
 }
 
-fn Outbox.with_events(take self, events: [Event], viewer: Name) -> Outbox {
-  for event in events { @add(narration.narrate(event, viewer)) }
+fn Guest.with_events(take self, events: [Event], viewer: Name) -> Guest {
+  for event in events { @outbox.add(narration.narrate(event, viewer)) }
   self
 }
 
-// A guest who is far behind misses the notice, or a flood of them could cost that guest their seat.
-fn Outbox.add_notice(edit self, notice: Str) {
-  if @text.size + notice.size < max_size_for_notices { @add(notice) }
-}
-
 // A notice counts even if the guest is too far behind to be sent it.
-fn Outbox.add_counted_notice(edit self, notice: Str) {
-  if @notices > max_notices_between_games { return }
-  @add_notice(if @notices < max_notices_between_games { notice } else { words.more_notices })
-  @notices += 1
+fn Guest.add_counted_notice(edit self, notice: Str) {
+  if @notices_between_games > max_notices_between_games { return }
+  is_one_too_many = @notices_between_games == max_notices_between_games
+  @outbox.add_unless_behind(if is_one_too_many { words.more_notices } else { notice })
+  @notices_between_games += 1
 }
 
-fn Outbox.send_home(edit self) {
-  @add(words.idle_too_long)
-  @is_last = true
-}
-
-fn Outbox.add(edit self, message: Str) {
-  if @is_last { return }
-  @is_last = @text.size + message.size > max_outbox_size
-  @text.add("{if @is_last { words.too_far_behind } else { message }}\n")
-}
+fn Guest.send_home(edit self) { @outbox.add_goodbye(words.idle_too_long) }

@@ -44,8 +44,8 @@ test "a guest who is 32 KB behind misses notices and the line about them, which 
   missed = each(19, 20, 21)
   var room = Room()
   room.join("ann")
-  while room.guests["ann"].text.size < 32 << 10 { room.run("ann", :help) }
-  backlog = copy room.guests["ann"].text
+  while room.guests["ann"].outbox.text.size < 32 << 10 { room.run("ann", :help) }
+  backlog = copy room.guests["ann"].outbox.text
   for _ in 0..missed { _ = room.come_or_go("eve") }
   expect room.take_output("ann").text == backlog
 
@@ -83,7 +83,7 @@ test "a game's first ten watcher notices are heard, with all of the game, and no
       } else if players.swap_remove(name) {
         room.leave(name)
         unvisited.leave(name)
-        expect room.guests["ann"].text.starts_with("{name} has gone home.\n")
+        expect room.guests["ann"].outbox.text.starts_with("{name} has gone home.\n")
       } else {
         line = room.come_or_go(name)
         if not line.is_empty() { watcher_lines += 1 }

@@ -3,6 +3,7 @@
 part of room
 
 import ./game { Change, has_disowned, is_kept_as, outcome_of }
+import ./outbox { max_outbox_size }
 
 // One guest has been sent the message, and nothing else has changed.
 spec fn has_sent(before: Room, name: Name, message: Str, after: Room) -> Bool {
@@ -11,8 +12,8 @@ spec fn has_sent(before: Room, name: Name, message: Str, after: Room) -> Bool {
     and identical(after.last_game, before.last_game)
     and identical(after.dozers, before.dozers)
     and after.watcher_notices == before.watcher_notices
-    and before.guests.get(name) is some(outbox)
-    and after.guests.get(name) == after_message(outbox, message)
+    and before.guests.get(name) is some(guest)
+    and after.guests.get(name) == after_message(guest, message)
     and every other: Name {
       other == name or after.guests.get(other) == before.guests.get(other)
     }
@@ -22,9 +23,9 @@ spec fn has_sent(before: Room, name: Name, message: Str, after: Room) -> Bool {
 spec fn has_listed_guests(before: Room, name: Name, after: Room) -> Bool {
   after.guests.keys() == before.guests.keys()
     and identical(after, Room { ..before, guests: after.guests })
-    and before.guests.get(name) is some(outbox)
-    and after_message(outbox, words.guest_list(before.guests.keys())) is some(told)
-    and after.guests.get(name) == Outbox { ..told, notices: 0 }
+    and before.guests.get(name) is some(guest)
+    and after_message(guest, words.guest_list(before.guests.keys())) is some(told)
+    and after.guests.get(name) == Guest { ..told, notices_between_games: 0 }
     and every other: Name {
       other == name or after.guests.get(other) == before.guests.get(other)
     }
@@ -42,9 +43,9 @@ spec fn has_followed(before: Room, game: Game, from: Size, after: Room) -> Bool 
         and identical(kept, game)
         and after.watcher_notices == before.watcher_notices
     })
-    and every name, outbox in before.guests {
+    and every name, guest in before.guests {
       after.guests.has(name)
-        and after_following(outbox, game, from, name, before.dozers.has(name))
+        and after_following(guest, game, from, name, before.dozers.has(name))
           == after.guests.get(name)
     }
 }
@@ -83,16 +84,17 @@ spec fn has_started(before: Room, starter: Name, after: Room) -> Bool {
 
 // Anyone can come and go as often as they like, so that mustn't cut a guest off, or take the last
 // 32 KB of their outbox. That's enough for the text of several games.
-spec fn leaves_room_for_game(before: Outbox, after: Outbox) -> Bool {
-  after.is_last == before.is_last
-    and after.text.size <= max(before.text.size, max_outbox_size - (32 << 10))
+spec fn leaves_room_for_game(before: Guest, after: Guest) -> Bool {
+  after.outbox.is_last == before.outbox.is_last
+    and after.outbox.text.size <= max(before.outbox.text.size, max_outbox_size - (32 << 10))
 }
 
 // Each guest who stayed has been sent nothing, or else their count of notices has gone up.
 spec fn counts_each_line(before: Room, after: Room) -> Bool {
   every name, one in before.guests {
     if after.guests.get(name) is some(other) {
-      other.text == one.text or other.notices == one.notices + 1
+      other.outbox.text == one.outbox.text
+        or other.notices_between_games == one.notices_between_games + 1
     }
   }
 }
@@ -101,9 +103,9 @@ spec fn is_watcher(room: Room, name: Name) -> Bool {
   room.game is some(game) and not game.has_player(name)
 }
 
-// What an outbox holds once this guest has come or gone. During a game, only a watcher can go
+// What becomes of a guest when another has come or gone. During a game, only a watcher can go
 // unannounced, and only after its first ten notices about watchers.
-spec fn after_announcement(room: Room, name: Name, notice: Str, before: Outbox) -> Outbox? {
+spec fn after_announcement(room: Room, name: Name, notice: Str, before: Guest) -> Guest? {
   if room.game is none {
     after_counting(before, notice)
   } else if is_watcher(room, name) and room.watcher_notices >= 10 {
@@ -114,14 +116,14 @@ spec fn after_announcement(room: Room, name: Name, notice: Str, before: Outbox) 
 }
 
 // Between games, a guest is told of the first twenty, and hears another line in place of the 21st.
-spec fn after_counting(before: Outbox, notice: Str) -> Outbox? {
-  told = try match before.notices {
+spec fn after_counting(before: Guest, notice: Str) -> Guest? {
+  told = try match before.notices_between_games {
     0..=19 => after_notice(before, notice)
     20 => after_notice(before, words.more_notices)
     else => return before
   }
 
-  Outbox { ..told, notices: before.notices + 1 }
+  Guest { ..told, notices_between_games: before.notices_between_games + 1 }
 }
 
 spec fn watcher_notices_after(room: Room, name: Name) -> Int {
@@ -133,13 +135,13 @@ spec fn has_joined(before: Room, name: Name, after: Room) -> Bool {
     and has_disowned(before.last_game, name, after.last_game)
     and identical(after.dozers, before.dozers)
     and after.watcher_notices == watcher_notices_after(before, name)
-    and after_message(Outbox {}, words.welcome(name, after.guests.keys())) is some(welcomed)
+    and after_message(Guest {}, words.welcome(name, after.guests.keys())) is some(welcomed)
     and after.guests.get(name) == after_message(
       welcomed,
       if after.game is none { words.how_to_start } else { words.watching },
     )
-    and every guest, outbox in before.guests {
-      after.guests.get(guest) == after_announcement(before, name, words.arrival(name), outbox)
+    and every other, guest in before.guests {
+      after.guests.get(other) == after_announcement(before, name, words.arrival(name), guest)
     }
 }
 
@@ -157,65 +159,65 @@ spec fn has_dozed(before: Room, name: Name, after: Room) -> Bool {
     and (every guest: Name {
       after.dozers.has(guest) == (guest == name or before.dozers.has(guest))
     })
-    and every guest, outbox in before.guests {
-      after.guests.get(guest)
-        == if guest == name and before.game is none { after_dozing(outbox) } else { outbox }
+    and every other, guest in before.guests {
+      after.guests.get(other)
+        == if other == name and before.game is none { after_dozing(guest) } else { guest }
     }
 }
 
-// What a guest's outbox holds once they've been told of the game's new events. A dozer hears all of
+// What becomes of a guest once they've been told of the game's new events. A dozer hears all of
 // them, and is only sent home once the game is over.
 spec fn after_following(
-  before: Outbox,
+  before: Guest,
   game: Game,
   from: Size,
   viewer: Name,
   is_dozer: Bool,
-) -> Outbox? {
+) -> Guest? {
   told = try after_news(before, game, from, viewer)
   if not game.is_over() { return told }
   reminded = try after_notice(told, words.how_to_start)
-  afresh = Outbox { ..reminded, notices: 0 }
+  afresh = Guest { ..reminded, notices_between_games: 0 }
   if is_dozer { after_dozing(afresh) } else { afresh }
 }
 
-spec fn after_dozing(before: Outbox) -> Outbox? {
+spec fn after_dozing(before: Guest) -> Guest? {
   told = try after_message(before, words.idle_too_long)
-  Outbox { ..told, is_last: true }
+  Guest { ..told, outbox: Outbox { ..told.outbox, is_last: true } }
 }
 
 // Proofs only need these three to be the same for the same arguments, so they needn't read the
 // words.
-spec fn after_message(before: Outbox, message: Str) -> Outbox? {
+spec fn after_message(before: Guest, message: Str) -> Guest? {
   opaque
   with_message(before, message)
 }
 
-spec fn after_notice(before: Outbox, notice: Str) -> Outbox? {
+spec fn after_notice(before: Guest, notice: Str) -> Guest? {
   opaque
   with_notice(before, notice)
 }
 
-spec fn after_news(before: Outbox, game: Game, from: Size, viewer: Name) -> Outbox? {
+spec fn after_news(before: Guest, game: Game, from: Size, viewer: Name) -> Guest? {
   opaque
   with_news(before, game, from, viewer)
 }
 
 // A claim can't call a method that edits, so these call it on a copy. Their results are optional
 // because a proof then takes a call that doesn't return as none.
-fn with_message(before: Outbox, message: Str) -> Outbox? {
-  var outbox = copy before
-  outbox.add(message)
-  outbox
+fn with_message(before: Guest, message: Str) -> Guest? {
+  var guest = copy before
+  guest.outbox.add(message)
+  guest
 }
 
-fn with_notice(before: Outbox, notice: Str) -> Outbox? {
-  var outbox = copy before
-  outbox.add_notice(notice)
-  outbox
+fn with_notice(before: Guest, notice: Str) -> Guest? {
+  var guest = copy before
+  guest.outbox.add_unless_behind(notice)
+  guest
 }
 
-fn with_news(before: Outbox, game: Game, from: Size, viewer: Name) -> Outbox? {
+fn with_news(before: Guest, game: Game, from: Size, viewer: Name) -> Guest? {
   before.with_events(game.events_seen_by(viewer, from), viewer)
 }
 
