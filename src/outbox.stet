@@ -9,6 +9,13 @@ pub data Outbox {
   is_last: Bool = false,  // If this is set, the connection ends after the text.
 }
 
+// Anyone can come and go as often as they like, so that mustn't cut a guest off, or take the last
+// 32 KB of their outbox. That's enough for the text of several games.
+pub spec fn leaves_room_for_game(before: Outbox, after: Outbox) -> Bool {
+  after.is_last == before.is_last
+    and after.text.size <= max(before.text.size, max_outbox_size - (32 << 10))
+}
+
 pub fn Outbox.add(edit self, message: Str) {
   if @is_last { return }
   @is_last = @text.size + message.size > max_outbox_size
@@ -18,6 +25,8 @@ pub fn Outbox.add(edit self, message: Str) {
 // Adds something that a guest can play without. One who is far behind misses it, or a flood of such
 // notices could cost them their seat.
 pub fn Outbox.add_unless_behind(edit self, notice: Str) {
+  claim leaves_room_for_game(old self, self)
+
   if @text.size + notice.size < max_size_for_notices { @add(notice) }
 }
 

@@ -8,7 +8,7 @@ import ./event { Event }
 import ./game { Game, Recap, Refusal }
 import ./name { Name }
 import ./narration
-import ./outbox { Outbox }
+import ./outbox { Outbox, leaves_room_for_game }
 import ./words
 
 pub const max_guests = 6
@@ -97,7 +97,10 @@ pub fn Room.join(edit self, name: Name) {
   }
 
   claim if succeeds { has_joined(old self, name, self) }
-  claim every guest, before in old @guests { leaves_room_for_game(before, @guests[guest]) }
+  claim every guest, before in old @guests {
+    leaves_room_for_game(before.outbox, @guests[guest].outbox)
+  }
+
   claim if old @game is none { counts_each_line(old self, self) }
 
   if @guests.has(name) { fail JoinRefusal.name_taken }
@@ -135,7 +138,7 @@ fn Room.unseat(edit self, name: Name) {
   }
 
   claim every guest, before in old @guests {
-    guest == name or leaves_room_for_game(before, @guests[guest])
+    guest == name or leaves_room_for_game(before.outbox, @guests[guest].outbox)
   }
 
   @guests.retain((guest, _) => guest != name)
@@ -298,26 +301,27 @@ fn Room.follow_events(edit self, from: Size) {
   game = @game else panic("a game is under way")
   narrate_to(edit @guests, game, from)
   if game.time_limit_since(from) is some(limit) { @deadline = Clock.monotonic() + limit }
-  if game.is_over() {
-    @post_notice(words.how_to_start)
-    for _, edit guest in @guests { guest.notices_between_games = 0 }
-    send_home(edit @guests, @dozers)
-    @last_game = game.recap()
-    @game = none
-    @deadline = none
-    @watcher_notices = 0
-  }
+  if game.is_over() { @clear_up_after_game() }
 }
 
-fn send_home(edit guests: Map<Name, Guest>, dozers: Set<Name>) {
-  claim guests.keys() == (old guests).keys()
-  claim every name, before in old guests {
-    guests.get(name) == if dozers.has(name) { after_dozing(before) } else { before }
+// Keeps the game to look back on, sends the dozers home, and starts every count of notices afresh.
+fn Room.clear_up_after_game(edit self) {
+  claim @guests.keys() == (old @guests).keys()
+  claim every name, before in old @guests {
+    after_clearing_up(before, @dozers.has(name)) == @guests[name]
   }
 
-  for name, edit guest in guests {
-    if dozers.has(name) { guest.send_home() }
+  game = @game else panic("a game has just ended")
+  for name, edit guest in @guests {
+    guest.outbox.add_unless_behind(words.how_to_start)
+    guest.notices_between_games = 0
+    if @dozers.has(name) { guest.send_home() }
   }
+
+  @last_game = game.recap()
+  @game = none
+  @deadline = none
+  @watcher_notices = 0
 }
 
 fn narrate_to(edit guests: Map<Name, Guest>, game: Game, from: Size) {
@@ -350,29 +354,20 @@ fn Room.announce(edit self, name: Name, notice: Str) {
     after_announcement(old self, name, notice, before) == @guests[guest]
   }
 
-  claim every guest, before in old @guests { leaves_room_for_game(before, @guests[guest]) }
-
-  game = @game else {
-    for _, edit guest in @guests { guest.add_counted_notice(notice) }
-    return
+  claim every guest, before in old @guests {
+    leaves_room_for_game(before.outbox, @guests[guest].outbox)
   }
 
-  if not game.has_player(name) {
-    if @watcher_notices >= max_watcher_notices { return }
-    @watcher_notices += 1
+  if @game is some(game) {
+    if not game.has_player(name) {
+      if @watcher_notices >= max_watcher_notices { return }
+      @watcher_notices += 1
+    }
+
+    for _, edit guest in @guests { guest.outbox.add_unless_behind(notice) }
+  } else {
+    for _, edit guest in @guests { guest.hear_between_games(notice) }
   }
-
-  @post_notice(notice)
-}
-
-// Tells everyone something that they can play without.
-fn Room.post_notice(edit self, notice: Str) {
-  claim @guests.keys() == (old @guests).keys()
-    and identical(self, Room { ..old self, guests: @guests })
-  claim every name, before in old @guests { after_notice(before, notice) == @guests[name] }
-  claim every name, before in old @guests { leaves_room_for_game(before, @guests[name]) }
-
-  for _, edit guest in @guests { guest.outbox.add_unless_behind(notice) }
 }
 
 fn Guest.with_events(take self, events: [Event], viewer: Name) -> Guest {
@@ -381,7 +376,7 @@ fn Guest.with_events(take self, events: [Event], viewer: Name) -> Guest {
 }
 
 // A notice counts even if the guest is too far behind to be sent it.
-fn Guest.add_counted_notice(edit self, notice: Str) {
+fn Guest.hear_between_games(edit self, notice: Str) {
   if @notices_between_games > max_notices_between_games { return }
   is_one_too_many = @notices_between_games == max_notices_between_games
   @outbox.add_unless_behind(if is_one_too_many { words.more_notices } else { notice })

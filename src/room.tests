@@ -4,6 +4,7 @@ import ./family { Family, Relative }
 import ./fixtures { sample_deal, twin_deal }
 import ./grandfather { Candidate }
 import ./habit { Habit }
+import ./outbox { max_outbox_size }
 
 test "a guest who reads nothing is cut off, and the others aren't" {
   var room = Room()

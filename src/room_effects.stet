@@ -3,7 +3,6 @@
 part of room
 
 import ./game { Change, has_disowned, is_kept_as, outcome_of }
-import ./outbox { max_outbox_size }
 
 // One guest has been sent the message, and nothing else has changed.
 spec fn has_sent(before: Room, name: Name, message: Str, after: Room) -> Bool {
@@ -80,13 +79,6 @@ spec fn has_started(before: Room, starter: Name, after: Room) -> Bool {
       game.has_player(name) == (before.guests.has(name) and not before.dozers.has(name))
     }
   }
-}
-
-// Anyone can come and go as often as they like, so that mustn't cut a guest off, or take the last
-// 32 KB of their outbox. That's enough for the text of several games.
-spec fn leaves_room_for_game(before: Guest, after: Guest) -> Bool {
-  after.outbox.is_last == before.outbox.is_last
-    and after.outbox.text.size <= max(before.outbox.text.size, max_outbox_size - (32 << 10))
 }
 
 // Each guest who stayed has been sent nothing, or else their count of notices has gone up.
@@ -175,8 +167,11 @@ spec fn after_following(
   is_dozer: Bool,
 ) -> Guest? {
   told = try after_news(before, game, from, viewer)
-  if not game.is_over() { return told }
-  reminded = try after_notice(told, words.how_to_start)
+  if game.is_over() { after_clearing_up(told, is_dozer) } else { told }
+}
+
+spec fn after_clearing_up(before: Guest, is_dozer: Bool) -> Guest? {
+  reminded = try after_notice(before, words.how_to_start)
   afresh = Guest { ..reminded, notices_between_games: 0 }
   if is_dozer { after_dozing(afresh) } else { afresh }
 }
