@@ -1,4 +1,5 @@
 // One table at the reunion: who sits there, their game, and what each has yet to be sent.
+part room_seats, room_notices
 part room_effects, room_secrecy, proofs/room
 
 import random
@@ -12,18 +13,11 @@ import ./outbox { Outbox, leaves_room_for_game }
 import ./words
 
 pub const max_guests = 6
-const max_watcher_notices = 10
-const max_notices_between_games = 20
-
-// The last of these is the line that says there are more.
-type NoticeCount = Int where 0 <= it <= max_notices_between_games + 1
 
 data Guest {
   outbox: Outbox = Outbox {},
   notices_between_games: NoticeCount = 0,  // This starts afresh at `who`, and when a game ends.
 }
-
-pub type JoinRefusal = name_taken | table_full
 
 pub type Room {
   guests: Map<Name, Guest> = Map(),
@@ -87,85 +81,6 @@ pub fn Room.new() -> Room {
 }
 
 pub fn Room.is_empty(self) -> Bool { @guests.is_empty() }
-
-pub fn Room.join(edit self, name: Name) {
-  claim succeeds == old (not @guests.has(name) and @guests.size < max_guests)
-  claim if succeeds {
-    @guests.keys() == (old @guests).keys() + [name]
-  } else {
-    identical(self, old self)
-  }
-
-  claim if succeeds { has_joined(old self, name, self) }
-  claim every guest, before in old @guests {
-    leaves_room_for_game(before.outbox, @guests[guest].outbox)
-  }
-
-  claim if old @game is none { counts_each_line(old self, self) }
-
-  if @guests.has(name) { fail JoinRefusal.name_taken }
-  if @guests.size >= max_guests { fail JoinRefusal.table_full }
-
-  // Anyone can take the name of a player who has left, so it doesn't bring their secrets with it.
-  if edit @last_game is some(recap) { recap.disown(name) }
-  @announce(name, words.arrival(name))
-  @guests[name] = Guest {}
-  @send(name, words.welcome(name, @guests.keys()))
-  @send(name, if @game is none { words.how_to_start } else { words.watching })
-}
-
-// Does nothing if the guest has already left.
-pub fn Room.leave(edit self, name: Name) {
-  claim has_left(old self, name, self)
-  claim if old @game is none { counts_each_line(old self, self) }
-
-  if not @guests.has(name) { return }
-  @unseat(name)
-  if @game is not none { @play((edit game) => game.leave(name)) }
-}
-
-fn Room.unseat(edit self, name: Name) {
-  claim @guests.keys() == (old @guests).keys().filter(guest => guest != name)
-    and not @guests.has(name)
-  claim identical(@game, old @game) and @watcher_notices == watcher_notices_after(old self, name)
-  claim every guest: Name {
-    @dozers.has(guest) == (guest != name and old @dozers.has(guest))
-  }
-
-  claim every guest, before in old @guests {
-    guest == name
-      or @guests.get(guest) == after_announcement(old self, name, words.departure(name), before)
-  }
-
-  claim every guest, before in old @guests {
-    guest == name or leaves_room_for_game(before.outbox, @guests[guest].outbox)
-  }
-
-  @guests.retain((guest, _) => guest != name)
-  @dozers.swap_remove(name)
-  @announce(name, words.departure(name))
-}
-
-// The guest's silent hour has run out. They're sent home as soon as no game is under way.
-pub fn Room.doze(edit self, name: Name) {
-  require @guests.has(name)
-  claim has_dozed(old self, name, self)
-
-  @dozers.add(name)
-  if @game is none { @guests[name].send_home() }
-}
-
-// The guest has broken their silence. That's too late if they've already been sent home.
-pub fn Room.wake(edit self, name: Name) {
-  claim @dozers.has(name) == old (@dozers.has(name) and @guests[name].outbox.is_last)
-  claim every other: Name {
-    other == name or @dozers.has(other) == old @dozers.has(other)
-  }
-
-  claim identical(self, Room { ..old self, dozers: @dozers })
-
-  if not @guests[name].outbox.is_last { @dozers.swap_remove(name) }
-}
 
 pub fn Room.run(edit self, name: Name, command: Command) {
   claim match command {
@@ -343,44 +258,7 @@ pub fn Room.send(edit self, name: Name, message: Str) {
   @guests[name].outbox.add(message)
 }
 
-// Tells everyone that a guest has come or gone, unless they've had enough of that. A flood of it
-// would bury a prompt or an ending. A game has one limit for the table, on notices about watchers,
-// and between games each guest has their own.
-fn Room.announce(edit self, name: Name, notice: Str) {
-  claim @guests.keys() == (old @guests).keys()
-    and @watcher_notices == watcher_notices_after(old self, name)
-  claim identical(self, Room { ..old self, guests: @guests, watcher_notices: @watcher_notices })
-  claim every guest, before in old @guests {
-    after_announcement(old self, name, notice, before) == @guests[guest]
-  }
-
-  claim every guest, before in old @guests {
-    leaves_room_for_game(before.outbox, @guests[guest].outbox)
-  }
-
-  if @game is some(game) {
-    if not game.has_player(name) {
-      if @watcher_notices >= max_watcher_notices { return }
-      @watcher_notices += 1
-    }
-
-    for _, edit guest in @guests { guest.outbox.add_unless_behind(notice) }
-  } else {
-    for _, edit guest in @guests { guest.hear_between_games(notice) }
-  }
-}
-
 fn Guest.with_events(take self, events: [Event], viewer: Name) -> Guest {
   for event in events { @outbox.add(narration.narrate(event, viewer)) }
   self
 }
-
-// A notice counts even if the guest is too far behind to be sent it.
-fn Guest.hear_between_games(edit self, notice: Str) {
-  if @notices_between_games > max_notices_between_games { return }
-  is_one_too_many = @notices_between_games == max_notices_between_games
-  @outbox.add_unless_behind(if is_one_too_many { words.more_notices } else { notice })
-  @notices_between_games += 1
-}
-
-fn Guest.send_home(edit self) { @outbox.add_goodbye(words.idle_too_long) }
