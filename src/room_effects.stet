@@ -1,5 +1,5 @@
-// What each change to a Room puts in each guest's outbox. The claims in room.stet are stated in
-// these terms.
+// What each change to a Room puts in each guest's outbox. The claims of Room's methods are stated
+// in these terms.
 part of room
 
 import ./game { Change, has_disowned, is_kept_as, outcome_of }
