@@ -24,3 +24,12 @@ pub const twin_deal = Deal {
   first_fish: 20,
   candidates: [Candidate { caught: 8, chain: [:ada, :bert, :doug] }],
 }
+
+// Ada doubles, Bert adds 5 and Cora tops the last fish. Only 17 grows into Grandfather's tale.
+pub const one_answer_deal = Deal {
+  family: Family {
+    habits: [:doubles, :adds_five, :tops_last_fish, :adds_a_foot, :adds_last_digit],
+  },
+  first_fish: 20,
+  candidates: [Candidate { caught: 17, chain: [:ada, :bert, :doug] }],
+}

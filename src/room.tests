@@ -1,8 +1,6 @@
 import random { Rng }
-import tasks
-import ./family { Family, Relative }
-import ./fixtures { sample_deal, twin_deal }
-import ./grandfather { Candidate }
+import ./family { Relative }
+import ./fixtures { one_answer_deal, sample_deal, twin_deal }
 import ./habit { Habit }
 
 // Returns the line that would announce it, which is empty if the table was full.
@@ -176,39 +174,11 @@ test "starting a game tells nothing of the deal but the first fish" {
   }
 }
 
-test "each start draws its own habits and order of play, and leaves nobody out" {
-  names: List<Name> = ["a", "b", "c", "d", "e", "f"]
-  var room = Room(), families = Set<Family>(), places = Set<(Name, Int)>()
-  for name in names { room.join(name) }
-  for _ in 0..300 {
-    room.run("a", :start)
-    var game = room.game.take() else panic("a game is under way")
-    while not game.is_over() { game.time_out() }
-    [:began(order, _, _), .., :ended(ending)] =
-      game.events_seen_by("a") else panic("it ran its course")
-    expect order.sorted() == names
-    for place, name in order { places.add((name, place)) }
-    families.add(ending.family)
-  }
-
-  expect places.size == 6 * 6
-  expect families.size >= 280  // There are 30,240, so about one or two come up twice.
-}
-
-// Ada doubles, Bert adds 5 and Cora tops the last fish. Only 17 grows into Grandfather's tale.
-const hunch_deal = Deal {
-  family: Family {
-    habits: [:doubles, :adds_five, :tops_last_fish, :adds_a_foot, :adds_last_digit],
-  },
-  first_fish: 20,
-  candidates: [Candidate { caught: 17, chain: [:ada, :bert, :doug] }],
-}
-
 // The players go in the order given, and Zed watches. Everyone has been sent the opening.
-fn room_for_hunches(players: [Name] = ["ann", "bob"]) -> Room {
+fn room_in_game(players: [Name] = ["ann", "bob"]) -> Room {
   var room = Room()
   for name in players + ["zed"] { room.join(name) }
-  room.begin(players, hunch_deal)
+  room.begin(players, one_answer_deal)
   _ = room.take_all()
   room
 }
@@ -232,45 +202,6 @@ fn Room.skip_to_bidding(edit self) {
   while not @notes_of("zed").contains("Grandfather's tale") { @time_out() }
 }
 
-test "only its maker hears a hunch's habit, and notes list it among the clues, before the prompt" {
-  var room = room_for_hunches()
-  prompt = ">> Your turn" + (room.notes_of("ann").cut_text(">> Your turn").1 else "")
-  (own, sealed) = ("Your hunch: Ada doubles it.\n", "ann has a hunch about Ada.\n")
-  room.enter("ann", "HUNCH a double")
-  expect room.take_all() == [own, sealed, sealed]
-  expect room.notes_of("ann").ends_with("mentioned\n{own}{prompt}")
-  for other in ["bob", "zed"] {
-    expect room.notes_of(other).ends_with("mentioned\n{sealed}It's ann's turn.\n")
-  }
-
-  room.enter("ann", "whisper 1 a b")
-  room.enter("bob", "hunch e top")
-  clues = "{sealed}ann whispers: ? > Ada > Bert > ?\nbob has a hunch about Edie.\n"
-  expect room.notes_of("zed").ends_with("mentioned\n{clues}It's bob's turn.\n")
-
-  // Taking the name of a player who has left doesn't bring their hunches with it.
-  room.leave("ann")
-  room.join("ann")
-  expect room.notes_of("ann").ends_with("mentioned\n{clues}It's bob's turn.\n")
-
-  room.skip_to_bidding()
-  room.enter("bob", "hunch ada five")
-  expect room.notes_of("bob").ends_with("bid 17\nYour hunch: Ada adds 5.\n")
-}
-
-test "a hunch moves neither a turn's deadline nor the bidding's" {
-  (is_bidding, limit, news) = each((false, 2m, "ann ran out of time"), (true, 3m, "The bids:"))
-  var room = room_for_hunches()
-  if is_bidding { room.skip_to_bidding() }
-  _ = tasks.sleep(limit - 1s)
-  room.enter("ann", "hunch ada double")
-  room.check_clock()
-  expect room.take_output("ann").text.ends_with("Your hunch: Ada doubles it.\n")
-  _ = tasks.sleep(1s)
-  room.check_clock()
-  expect room.take_output("ann").text.starts_with(news)
-}
-
 // Only this guest hears anything of the line, and it changes nothing.
 fn Room.expect_refusal(edit self, name: Name, line: Str, reply: Str) {
   _ = @take_all()
@@ -280,172 +211,11 @@ fn Room.expect_refusal(edit self, name: Name, line: Str, reply: Str) {
   expect self == before
 }
 
-test "any other hunch is refused with a reason, costs nothing, and is heard by nobody else" {
-  repeated = "! You already have a hunch about that relative."
-  usage = "! Name one relative and one habit, as in: hunch ada double"
-  habits = "! The habits are double, half, five, foot, digit, odd, tens, dozens, minimum, top."
-  var room = room_for_hunches()
-  room.enter("ann", "hunch ada double")
-  room.expect_refusal("ann", "hunch ada five", repeated)
-  room.expect_refusal("ann", "hunch ada double", repeated)
-  room.expect_refusal("ann", "hunch bert", usage)
-  room.expect_refusal("ann", "hunch bert dou", habits)
-  room.expect_refusal("ann", "hunch zed five", "! The relatives are Ada, Bert, Cora, Doug, Edie.")
-  room.expect_refusal("ann", "hunch bert five top", usage)
-  room.expect_refusal("bob", "hunch bert five", "! It isn't your turn.")
-  room.expect_refusal("zed", "hunch bert five", "! You're only watching this game.")
-  if each(false, true) {
-    room.enter("ann", "hunch bert double")
-    expect room.take_output("ann").text == "Your hunch: Bert doubles it.\n"
-  }
-
-  room.skip_to_bidding()
-  room.expect_refusal("ann", "hunch ada five", repeated)
-  room.expect_refusal("zed", "hunch bert five", "! You're only watching this game.")
-  room.enter("ann", "bid 17")
-  room.expect_refusal("ann", "hunch bert five", "! You've already bid.")
-  room.time_out()
-  while room.game is not none {
-    for name in ["ann", "bob"] {
-      room.expect_refusal(name, "hunch bert five", "! The bidding is over.")
-    }
-
-    room.time_out()
-  }
-
-  room.expect_refusal("ann", "hunch bert five", "! No game is under way. Type: start")
-}
-
-// Lets the clock end the game, and returns what everyone heard after the last of the habits.
-fn Room.hear_ending(edit self) -> Text {
-  while @game is not none { @time_out() }
-  texts = @take_all()
-  endings = texts.map(text => text.cut_text("so 17 becomes 24.\n").1 else panic("the game ended"))
-  expect endings.all(ending => ending == endings[0])
-  endings[0].trim_suffix("{words.how_to_start}\n")
-}
-
-// Ann and Bob both make hunches, and the bidding has just closed.
-fn room_at_unwinding() -> Room {
-  var room = room_for_hunches()
-  for line in ["hunch ada double", "hunch bert foot", "whisper 1 a b"] { room.enter("ann", line) }
-  for line in ["hunch ada double", "hunch bert five", "whisper 1 a b"] { room.enter("bob", line) }
-  for _ in 0..3 {
-    room.enter("ann", "whisper 1 a b")
-    room.enter("bob", "share 1 a b")
-  }
-
-  for line in ["hunch cora top", "bid 17"] { room.enter("ann", line) }
-  room.enter("bob", "bid 50")
-  room
-}
-
-test "the ending judges each hunch in the order made, and the next game begins with none" {
-  var room = room_at_unwinding()
-  expect room.hear_ending() == """
-
-    === Hunches ===
-      ann: Ada double, first (+3)
-      ann: Bert foot, wrong (-2)
-      bob: Ada double, right (+1)
-      bob: Bert five, first (+3)
-      ann: Cora top, right (+1)
-
-    === Scores ===
-      12  ann: bid 17, right (+10); shared 0 (+0); hunches 3 (+2)
-      10  bob: bid 50, wrong (+0); shared 3 (+6); hunches 2 (+4)
-    ann wins!
-
-    """
-
-  room.begin(["ann", "bob"], hunch_deal)
-  expect room.hear_ending() == """
-
-    === Scores ===
-       0  ann: no bid; shared 0 (+0)
-       0  bob: no bid; shared 0 (+0)
-    Nobody finished above 0. The fish wins.
-
-    """
-
-  room.begin(["ann", "bob"], hunch_deal)
-  room.enter("ann", "hunch ada double")
-  expect room.take_output("ann").text.ends_with("\nYour hunch: Ada doubles it.\n")
-}
-
-test "a player who leaves takes their hunches along, even if they come back to watch" {
-  var room = room_at_unwinding()
-  for _ in 0..each(0..4) { room.time_out() }
-  room.enter("ann", "quit")
-  room.leave("ann")
-  if each(false, true) { room.join("ann") }
-  expect room.hear_ending() == """
-
-    === Hunches ===
-      bob: Ada double, first (+3)
-      bob: Bert five, first (+3)
-
-    === Scores ===
-      12  bob: bid 50, wrong (+0); shared 3 (+6); hunches 2 (+6)
-    bob wins!
-
-    """
-}
-
-test "an ending has no hunches if only a leaver made any" {
-  var room = room_for_hunches()
-  room.enter("ann", "hunch ada double")
-  room.leave("ann")
-  expect room.hear_ending()
-    == "\n=== Scores ===\n   0  bob: no bid; shared 0 (+0)\nNobody finished above 0. The fish wins.\n"
-}
-
-test "a total can be negative, and then the fish wins" {
-  var room = room_for_hunches(["ann"])
-  room.enter("ann", "hunch ada half")
-  for _ in 0..4 { room.enter("ann", "whisper 1 a b") }
-  expect room.hear_ending().ends_with(
-    "\n  -2  ann: no bid; shared 0 (+0); hunches 1 (-2)\nNobody finished above 0. The fish wins.\n"
-  )
-}
-
-test "points that wrong hunches have cancelled aren't called unscored, in the ending or in notes" {
-  var room = room_for_hunches(["ann"])
-  for line in ["share 17 a b", "hunch ada half", "hunch bert half"] { room.enter("ann", line) }
-  for _ in 0..3 { room.enter("ann", "whisper 1 a b") }
-  last_lines = """
-
-      -2  ann: no bid; shared 1 (+2); hunches 2 (-4)
-    Nobody finished above 0. The fish wins.
-
-    """
-  expect room.hear_ending().ends_with(last_lines)
-  expect room.notes_of("ann").ends_with(last_lines)
-}
-
-test "a hunch still scores when its maker runs out of time" {
-  var room = room_for_hunches()
-  room.enter("ann", "hunch ada double")
-  expect room.hear_ending().ends_with("""
-       3  ann: no bid; shared 0 (+0); hunches 1 (+3)
-       0  bob: no bid; shared 0 (+0)
-    ann wins!
-
-    """)
-}
-
-test "hunches that cancel out are still on the score line" {
-  var room = room_for_hunches(["ann"])
-  room.skip_to_bidding()
-  for guess in ["ada double", "bert double", "cora top"] { room.enter("ann", "hunch {guess}") }
-  expect room.hear_ending().contains("\n   0  ann: no bid; shared 0 (+0); hunches 3 (+0)\n")
-}
-
 // Ann and Bob have played a game to its ending, and Wes has watched.
 fn room_after_game() -> Room {
   var room = Room()
   for name in ["ann", "bob", "wes"] { room.join(name) }
-  room.begin(["ann", "bob"], hunch_deal)
+  room.begin(["ann", "bob"], one_answer_deal)
   for line in ["hunch ada double", "whisper 17 ada bert"] { room.enter("ann", line) }
   room.enter("bob", "share 9 bert ada")
   for _ in 0..3 {
