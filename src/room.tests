@@ -1,7 +1,46 @@
+// Helpers that the tests of Room's parts share: first for one table, and then for a pair. The tests
+// are beside each part, as in room_notices.tests.
 import random { Rng }
 import ./family { Relative }
-import ./fixtures { one_answer_deal, sample_deal, twin_deal }
+import ./fixtures { one_answer_deal, sample_deal }
 import ./habit { Habit }
+
+// The players go in the order given, and Zed watches. Everyone has been sent the opening.
+fn room_in_game(players: [Name] = ["ann", "bob"]) -> Room {
+  var room = Room()
+  for name in players + ["zed"] { room.join(name) }
+  room.begin(players, one_answer_deal)
+  _ = room.take_all()
+  room
+}
+
+// Answers a line as a connection does.
+fn Room.enter(edit self, name: Name, line: Str) {
+  given = command.parse(line) catch mistake { return @send(name, words.explain_mistake(mistake)) }
+  @run(name, given else panic("the line isn't blank"))
+}
+
+// Returns what each guest has been sent since this was last called, in the order of their seats.
+fn Room.take_all(edit self) -> List<Text> { @guests.keys().map(name => @take_output(name).text) }
+
+fn Room.notes_of(edit self, name: Name) -> Text {
+  _ = @take_output(name)
+  @enter(name, "notes")
+  @take_output(name).text
+}
+
+fn Room.skip_to_bidding(edit self) {
+  while not @notes_of("zed").contains("Grandfather's tale") { @time_out() }
+}
+
+// Only this guest hears anything of the line, and it changes nothing.
+fn Room.expect_refusal(edit self, name: Name, line: Str, reply: Str) {
+  _ = @take_all()
+  before = copy self
+  @enter(name, line)
+  expect @take_output(name).text == "{reply}\n"
+  expect self == before
+}
 
 // Returns the line that would announce it, which is empty if the table was full.
 fn Room.come_or_go(edit self, name: Name) -> Text {
@@ -111,102 +150,4 @@ fn Twins.take_step(edit self, edit rng: Rng) {
     23..=32 => @make_hunch(name, edit rng)
     else => @tell(name, edit rng)
   }
-}
-
-// Returns what each guest but Ann has been sent at the two tables since this was last called.
-fn Twins.take_texts(edit self) -> List<(Text, Text)> {
-  var texts = List<(Text, Text)>()
-  for name in everyone {
-    pair = (@left.take_output(name).text, @right.take_output(name).text)
-    if not @has_secrets(name) { texts.push(pair) }
-  }
-
-  texts
-}
-
-test "until the bids open, no text depends on a habit, the real catch or another's secrets" (
-  seed: u64,
-) {
-  var rng = random.new(seed), twins = Twins(twin_deal, guesses_differ: true)
-  loop {
-    texts = twins.take_texts()
-    for (left, right) in texts {
-      expect left.cut_text("The bids:").0 == right.cut_text("The bids:").0
-    }
-
-    if texts.any(((left, _)) => left.contains("The bids:")) { return }
-    twins.take_step(edit rng)
-  }
-}
-
-test "no text depends on another's whisper, even when all else is revealed" (seed: u64) {
-  var rng = random.new(seed), twins = Twins(sample_deal, guesses_differ: false)
-  while twins.left.game is not none {
-    twins.take_step(edit rng)
-    for (left, right) in twins.take_texts() { expect left == right }
-  }
-
-  // Everyone looks back, and then does so again once someone else has taken Ann's name.
-  for _ in 0..2 {
-    for name in everyone { twins.both((edit room) => room.run(name, :notes)) }
-    for (left, right) in twins.take_texts() {
-      expect left == right and left.contains("=== Your notes on the last game ===")
-    }
-
-    twins.both((edit room) => room.leave("ann"))
-    twins.both((edit room) => room.join("ann"))
-    twins.has_ann_left = true
-  }
-}
-
-// The proofs begin once the deal has been drawn.
-test "starting a game tells nothing of the deal but the first fish" {
-  var room = Room()
-  room.join("ann")
-  var twin = copy room
-  for _ in 0..20 {
-    room.run("ann", :start)
-    game = room.game else panic("a game is under way")
-    :began(_, _, first_fish) = game.events_seen_by("ann")[0] else panic("a game begins so")
-    twin.begin(["ann"], Deal { ..sample_deal, first_fish })
-    expect room.take_output("ann") == twin.take_output("ann")
-    room.game = none
-  }
-}
-
-// The players go in the order given, and Zed watches. Everyone has been sent the opening.
-fn room_in_game(players: [Name] = ["ann", "bob"]) -> Room {
-  var room = Room()
-  for name in players + ["zed"] { room.join(name) }
-  room.begin(players, one_answer_deal)
-  _ = room.take_all()
-  room
-}
-
-// Answers a line as a connection does.
-fn Room.enter(edit self, name: Name, line: Str) {
-  given = command.parse(line) catch mistake { return @send(name, words.explain_mistake(mistake)) }
-  @run(name, given else panic("the line isn't blank"))
-}
-
-// Returns what each guest has been sent since this was last called, in the order of their seats.
-fn Room.take_all(edit self) -> List<Text> { @guests.keys().map(name => @take_output(name).text) }
-
-fn Room.notes_of(edit self, name: Name) -> Text {
-  _ = @take_output(name)
-  @enter(name, "notes")
-  @take_output(name).text
-}
-
-fn Room.skip_to_bidding(edit self) {
-  while not @notes_of("zed").contains("Grandfather's tale") { @time_out() }
-}
-
-// Only this guest hears anything of the line, and it changes nothing.
-fn Room.expect_refusal(edit self, name: Name, line: Str, reply: Str) {
-  _ = @take_all()
-  before = copy self
-  @enter(name, line)
-  expect @take_output(name).text == "{reply}\n"
-  expect self == before
 }
