@@ -120,16 +120,22 @@ test "a guest who is 32 KB behind misses notices and the line about them, which 
   }
 }
 
+// Ann reads nothing. If she keeps typing `who`, her count of notices keeps starting afresh, and
+// they'd come to more than her outbox holds.
 test "a stranger who keeps coming and going can't put a slow reader out of their game" {
+  types_who = each(false, true)
   var room = Room()
   room.join("ann")
 
   for starts in [false, true] {
     if starts { room.run("ann", :start) }
-    for _ in 0..2000 {
+    for visit in 0..2000 {
       room.join("cy")
       room.leave("cy")
+      if types_who and visit % 10 == 9 { room.run("ann", :who) }
     }
+
+    expect (room.guests["ann"].outbox.text.size >= 32 << 10) == types_who
   }
 
   // That's four turns, the bidding, three tellings and the scores.
