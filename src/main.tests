@@ -9,30 +9,35 @@ import ./words
 
 with scenarios
 
-fn with_server(scenario: fn()) {
+pub fn with_server(scenario: fn()) {
   scenarios.run(main, settings: ["--listen", "127.0.0.1:8090"], scenario)
 }
 
 // Each server that's run by this draws the same deals.
-fn with_same_deals(scenario: fn()) {
+pub fn with_same_deals(scenario: fn()) {
   with Random = FakeRandom.new() { with_server(scenario) }
 }
 
 // Sends text on the named connection, which stays open, and returns what arrives within a second.
-fn send(connection: Str, text: Str) -> Text {
+pub fn send(connection: Str, text: Str) -> Text {
   write_bytes(connection, text, 1s).bytes().utf8_lossy()
 }
 
-fn receive(connection: Str) -> Text { send(connection, "") }
+pub fn receive(connection: Str) -> Text { send(connection, "") }
+
+// Waits until this long after `began`, which is a checkpoint's time.
+pub fn wait_until(began: Int, minute: Int, second: Int) {
+  wait(Duration.from_ms(began - checkpoint().at) + 1m * minute + 1s * second)
+}
 
 // Seats each player on a connection of the same name, and drops what they've been sent so far.
-fn seat(table_name: Str, players: [Str]) {
+pub fn seat(table_name: Str, players: [Str]) {
   for player in players { _ = send(player, "join {table_name} {player}\n") }
   for player in players { _ = receive(player) }
 }
 
 // Seats ann and bob and starts a game. Returns their names in the order of play.
-fn start_for_two() -> (Str, Str) {
+pub fn start_for_two() -> (Str, Str) {
   seat("porch", ["ann", "bob"])
   opening = send("ann", "start\n")
   expect opening.contains("=== The reunion begins ===")
@@ -41,7 +46,7 @@ fn start_for_two() -> (Str, Str) {
 }
 
 // Plays every turn of a game for two. The first player shares, and the second whispers.
-fn play_to_the_bidding() -> (Str, Str) {
+pub fn play_to_the_bidding() -> (Str, Str) {
   (first, second) = start_for_two()
   for _ in 0..4 {
     _ = send(first, "share 17 ada bert\n")
@@ -52,40 +57,14 @@ fn play_to_the_bidding() -> (Str, Str) {
   (first, second)
 }
 
-fn first_line(text: Str) -> Str { text.cut('\n').0 }
-
-test "guests hear who comes to their table and who leaves, and nothing of other tables" {
-  with_server(() => {
-    expect receive("ann") == "{words.greeting}\n"
-    expect send("ann", "who\n") == "! Sit down first: join TABLE NAME\n"
-    expect send("ann", "join porch Ann\r\n").starts_with("Welcome, ann. At the table: ann.\n")
-    seat("dock", ["cy"])
-    seat("porch", ["bob"])
-    expect send("bob", "who\n") == "At the table: ann, bob.\n"
-    expect send("bob", "join dock bob\n") == "! You already have a seat.\n"
-    expect write_bytes("bob", "quit\n", 1s).is_closed()
-    expect receive("ann") == "bob pulls up a chair.\nbob has gone home.\n"
-    expect receive("cy") == ""
-  })
+// Ann plays alone, and whispers on all four of her turns.
+pub fn whisper_alone_to_the_bidding() {
+  seat("porch", ["ann"])
+  _ = send("ann", "start\n")
+  expect send("ann", "whisper 17 ada bert\n".repeat(4)).contains("=== Grandfather's fish ===")
 }
 
-test "a name is held until its connection drops" {
-  with_server(() => {
-    seat("porch", ["ann"])
-    expect send("other", "join porch ann\n").ends_with("! Someone at that table has that name.\n")
-    close("ann")
-    wait(1s)
-    expect send("other", "join porch ann\n").starts_with("Welcome, ann.")
-  })
-}
-
-test "when eight guests come at once, six get seats" {
-  with_server(() => {
-    replies = simulate(only: [], () => tasks.map_index(8, i => send("{i}", "join porch p{i}\n")))
-    expect replies.count(reply => reply.contains("At the table")) == 6
-    expect replies.count(reply => reply.ends_with("! That table is full.\n")) == 2
-  })
-}
+pub fn first_line(text: Str) -> Str { text.cut('\n').0 }
 
 test "a slip of the keyboard doesn't cost a seat" {
   with_server(() => {
@@ -109,19 +88,6 @@ test "a line that's refused says why, and costs nothing" {
     expect send(first, "{line}\n") == "{reply}\n"
     expect receive(second) == ""
     expect send(first, "share 17 ada bert\n").starts_with("{first} shares: ")
-  })
-}
-
-test "a newcomer may make a slip or quit, but is cut off for a long line or five silent minutes" {
-  with_server(() => {
-    for newcomer in ["ann", "bob", "cy"] { _ = receive(newcomer) }
-    expect send("ann", "join porch\n").starts_with("! Type: join TABLE NAME")
-    expect write_bytes("ann", "quit\n", 1s).is_closed()
-    expect send("bob", "{"x".repeat(257)}\nhelp\n") == "! That line is too long.\n"
-    wait(290s)
-    expect receive("cy") == ""
-    wait(15s)
-    expect receive("cy") == "You dozed off. Goodbye.\n"
   })
 }
 
@@ -174,10 +140,6 @@ test "a guest who sleeps through a game hears its ending, and isn't dealt into t
     expect heard.ends_with("The fish wins.\n{words.how_to_start}\nYou dozed off. Goodbye.\n")
     expect reply.is_closed()
   })
-}
-
-fn wait_until(began: Int, minute: Int, second: Int) {
-  wait(Duration.from_ms(began - checkpoint().at) + 1m * minute + 1s * second)
 }
 
 // In each minute, Ann may type a line at 0 seconds, Bob may start a game at 20, and Ann's
@@ -346,17 +308,6 @@ test "whatever I've left half typed, I hear all that someone who types nothing h
   })
 }
 
-test "a shutdown says goodbye, and doesn't wait for an idle guest" {
-  with_server(() => {
-    seat("porch", ["ann"])
-    since = checkpoint()
-    send_sigterm()
-    expect since.exit_codes() == [0]
-    expect checkpoint().at - since.at < 1000
-    expect receive("ann") == "The reunion is closing. Goodbye.\n"
-  })
-}
-
 test "a whisper is heard by one player, and a share by the whole table" {
   with_server(() => {
     (first, second) = start_for_two()
@@ -367,22 +318,6 @@ test "a whisper is heard by one player, and a share by the whole table" {
     shared = send(second, "share 9 c d e\n")
     expect shared.starts_with("{second} shares: 9 > Cora > Doug > Edie > ")
     expect first_line(receive(first)) == first_line(shared)
-  })
-}
-
-test "a latecomer watches, and plays in the next game" {
-  with_server(() => {
-    _ = start_for_two()
-    expect send("cy", "join porch cy\n").ends_with("{words.watching}\n")
-    expect send("cy", "start\n") == "! A game is already under way.\n"
-    expect send("cy", "share 17 a b\n") == "! You're only watching this game.\n"
-
-    close("ann")
-    close("bob")
-    wait(1s)
-    expect receive("cy").ends_with("so the game is off.\n{words.how_to_start}\n")
-    expect send("cy", "share 17 a b\n") == "! No game is under way. Type: start\n"
-    expect send("cy", "start\n").contains("Players: cy. Each has 4 turns.")
   })
 }
 
@@ -790,17 +725,6 @@ test "until the bidding closes, a hunch's habit changes nothing but its own word
   }
 }
 
-test "a name has up to 16 characters, and is held at one table only" {
-  welcome = "Welcome, a-b_0123456789ab. At the table: a-b_0123456789ab.\n{words.how_to_start}\n"
-  with_server(() => {
-    for connection in ["one", "other"] { _ = receive(connection) }
-    expect send("one", "join porch a-b_0123456789abc\n")
-      == "! Type: join TABLE NAME (each up to 16 of a-z, 0-9, - and _)\n"
-    expect send("one", "join A-B_0123456789AB A-B_0123456789AB\n") == welcome
-    expect send("other", "join dock a-b_0123456789ab\n") == welcome
-  })
-}
-
 test "a one-word command with more words after it is refused, and does nothing" {
   with_server(() => {
     seat("porch", ["ann", "bob"])
@@ -812,27 +736,6 @@ test "a one-word command with more words after it is refused, and does nothing" 
     expect send("ann", "notes\nwho\n")
       == "! No game is under way. Type: start\nAt the table: ann, bob.\n"
   })
-}
-
-test "a full table hears nothing of whoever it turns away, who can sit down once a seat is free" {
-  guests = ["a", "b", "c", "d", "e", "f"]
-  with_server(() => {
-    seat("full", guests)
-    _ = receive("newcomer")
-    expect send("newcomer", "join full a\n") == "! Someone at that table has that name.\n"
-    expect send("newcomer", "join full g\n") == "! That table is full.\n"
-    for guest in guests { expect receive(guest) == "" }
-    _ = send("a", "quit\n")
-    expect first_line(send("newcomer", "join full g\n"))
-      == "Welcome, g. At the table: b, c, d, e, f, g."
-  })
-}
-
-// Ann plays alone, and whispers on all four of her turns.
-fn whisper_alone_to_the_bidding() {
-  seat("porch", ["ann"])
-  _ = send("ann", "start\n")
-  expect send("ann", "whisper 17 ada bert\n".repeat(4)).contains("=== Grandfather's fish ===")
 }
 
 test "once Grandfather's fish has arrived, it's too late to whisper or share" {
