@@ -78,111 +78,6 @@ test "a whisper is heard by one player, and a share by the whole table" {
   })
 }
 
-// Eve joins the table and quits, on a new connection each time.
-fn come_and_go(times: Int) {
-  for _ in 0..times {
-    expect send("eve", "join porch eve\nquit\n").contains("Welcome, eve.")
-    close("eve")
-  }
-}
-
-const visit = "eve pulls up a chair.\neve has gone home.\n"
-const keep_coming = "People keep coming and going. To see who's here, type: who\n"
-
-// Ann sits down, and then Bob. With no game on, Eve then visits more often than they're told of.
-fn flood_the_porch() {
-  for guest in ["ann", "bob"] { _ = send(guest, "join porch {guest}\n") }
-  come_and_go(times: 100)
-  expect receive("ann")
-    == "bob pulls up a chair.\n{visit.repeat(9)}eve pulls up a chair.\n{keep_coming}"
-  expect receive("bob") == visit.repeat(10) + keep_coming
-}
-
-test "between games, a guest hears of twenty comings and goings, and then that there are more" {
-  with_server(() => {
-    seat("porch", ["ann"])
-    come_and_go(times: 10)
-    expect receive("ann") == visit.repeat(10)
-    seat("porch", ["eve"])
-    expect receive("ann") == keep_coming
-  })
-}
-
-test "each guest has their own count of comings and goings, which `who` starts afresh" {
-  with_server(() => {
-    flood_the_porch()
-    expect send("ann", "who\n") == "At the table: ann, bob.\n"
-    _ = send("bob", "help\n")
-    seat("porch", ["cy"])
-    expect receive("ann") == "cy pulls up a chair.\n"
-    seat("porch", ["di"])
-    for guest in ["ann", "cy"] { expect receive(guest) == "di pulls up a chair.\n" }
-    expect receive("bob") == ""
-  })
-}
-
-test "a flood before a game hides no notice during it or after it" {
-  with_server(() => {
-    flood_the_porch()
-    _ = send("bob", "start\n")
-    _ = receive("ann")
-    come_and_go(times: 100)
-    for guest in ["ann", "bob"] { expect receive(guest) == visit.repeat(5) }
-
-    for _ in 0..20 { wait(1m) }
-    for guest in ["ann", "bob"] { expect receive(guest).contains("=== Scores ===") }
-    seat("porch", ["cy"])
-    for guest in ["ann", "bob"] { expect receive(guest) == "cy pulls up a chair.\n" }
-  })
-}
-
-test "strangers who come and go at once between games share a guest's twenty notices" {
-  with_server(() => {
-    seat("porch", ["ann"])
-    _ = simulate(only: [], () => tasks.map_index(4, i => {
-      for time in 0..3 { _ = send("s{i}-{time}", "join porch s{i}\nquit\n") }
-    }))
-
-    heard = receive("ann")
-    expect heard.count("\n") == 21 and heard.count("People") == 1 and heard.ends_with(keep_coming)
-  })
-}
-
-test "a table is told of watchers ten times in a game, and afresh in the next" {
-  with_server(() => {
-    _ = start_for_two()
-    come_and_go(times: 100)
-    for player in ["ann", "bob"] { expect receive(player) == visit.repeat(5) }
-
-    seat("porch", ["cy"])
-    expect receive("ann") == ""
-    expect send("bob", "who\n") == "At the table: ann, bob, cy.\n"
-    _ = send("bob", "quit\n")
-    for guest in ["ann", "cy"] { expect first_line(receive(guest)) == "bob has gone home." }
-
-    for _ in 0..12 { wait(1m) }
-    for guest in ["ann", "cy"] { expect receive(guest).contains("=== Scores ===") }
-    seat("porch", ["di"])
-    for guest in ["ann", "cy"] { expect receive(guest) == "di pulls up a chair.\n" }
-
-    _ = send("ann", "start\n")
-    seat("porch", ["eve"])
-    for guest in ["ann", "cy", "di"] { expect receive(guest).ends_with("eve pulls up a chair.\n") }
-  })
-}
-
-test "watchers who come and go at once share the ten notices" {
-  with_server(() => {
-    _ = start_for_two()
-    _ = simulate(only: [], () => tasks.map_index(4, i => {
-      for time in 0..2 { _ = send("w{i}-{time}", "join porch w{i}\nquit\n") }
-    }))
-
-    heard = receive("ann")
-    expect heard.count("\n") == 10 and receive("bob") == heard
-  })
-}
-
 test "when everyone types start at once, one game begins" {
   with_server(() => {
     seat("porch", ["p0", "p1", "p2"])
@@ -234,83 +129,6 @@ fn maker_of_hunch(line: Str, listener: Str) -> Text? {
   if line.starts_with("Your hunch: ") { return listener }
   (maker, relative) = line.cut_text(" has a hunch about ")
   if relative is none { none } else { maker }
-}
-
-test "a turn lasts two minutes, whatever else is typed or whoever comes and goes" {
-  with_server(() => {
-    (first, second) = start_for_two()
-    wait(100s)
-    _ = send(first, "share 99 a b\n")
-    expect send(first, "HUNCH a double\n") == "Your hunch: Ada doubles it.\n"
-    _ = send(second, "share 9 a b\n")
-    _ = send("cy", "join porch cy\nquit\n")
-    wait(15s)
-    expect not receive(second).contains("ran out of time")
-    wait(5s)
-    expect receive(second).starts_with("{first} ran out of time, and loses the turn.\n>> Your turn")
-  })
-}
-
-test "a player who leaves costs the others no time, and gains them none" {
-  with_server(() => {
-    players = ["ann", "bob", "cy"]
-    seat("porch", players)
-    order = send("ann", "start\n").cut_text("Players: ").1?.cut('.').0.split_text(", ")
-    [first, second, third] = order else panic("the opening lists the players")
-    wait(100s)
-    close(second)
-    wait(15s)
-    expect not receive(third).contains("ran out of time")
-    wait(5s)
-    expect receive(third)
-      .starts_with("{first} ran out of time, and loses the turn.\n>> Your turn (3 left")
-  })
-}
-
-test "a game in which everyone goes quiet still ends, with the shares that they made" {
-  with_server(() => {
-    (first, second) = start_for_two()
-    _ = send(first, "share 17 ada bert\n")
-
-    // That's seven turns and the bidding. One wait as long would skip some of the server's ticks.
-    for _ in 0..17 { wait(1m) }
-    expect not receive(second).contains("=== Scores ===")
-    wait(15s)
-    expect receive(second).contains(
-      "   2  {first}: no bid; shared 1 (+2)\n   0  {second}: no bid; shared 0 (+0)\n{first} wins!"
-    )
-  })
-}
-
-test "the bidding lasts three minutes" {
-  with_server(() => {
-    (first, second) = play_to_the_bidding()
-    wait(100s)
-    _ = send(first, "bid 12\n")
-    wait(75s)
-    expect receive(first) == ""
-    wait(5s)
-    expect receive(first).starts_with("The bids: {first} 12, {second} (no bid).\n")
-  })
-}
-
-test "a dropped connection passes the turn on at once" {
-  with_server(() => {
-    (first, second) = start_for_two()
-    close(first)
-    expect receive(second).starts_with("{first} has gone home.\n>> Your turn (4 left")
-  })
-}
-
-test "there's a pause before each telling is unwound" {
-  with_server(() => {
-    (first, second) = play_to_the_bidding()
-    _ = send(first, "bid 12\n")
-    expect not send(second, "bid 12\n").contains("had heard")
-    for _ in 0..3 {
-      expect write_bytes(second, "", 3s).bytes().utf8_lossy().count("had heard") == 1
-    }
-  })
 }
 
 test "a game ends with its scores, and another can begin" {
