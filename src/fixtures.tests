@@ -8,7 +8,11 @@ pub const sample_family = Family {
   habits: [:doubles, :rounds_to_ten, :tops_last_fish, :adds_five, :adds_last_digit],
 }
 
-// Grandfather's 12 grows to 24, 30 and 35, as would any catch from 11 to 15.
+// Ada doubles 12 to 24, Bert rounds that to 30, and Doug adds 5. Any catch from 11 to 15 would
+// produce the same tale.
+pub const sample_story = sample_family.tell(12, [:ada, :bert, :doug], 20)
+
+// Grandfather's fish is the one in that story.
 pub const sample_deal = Deal {
   family: sample_family,
   first_fish: 20,

@@ -1,8 +1,5 @@
 import random
-import ./fixtures { sample_family }
-
-// Ada doubles 12 to 24, Bert rounds that to 30, and Doug adds 5.
-const sample_story = sample_family.tell(12, [:ada, :bert, :doug], 20)
+import ./fixtures { sample_family, sample_story }
 
 expect sample_story.tale.length == 35
 expect right_catches(sample_family, sample_story.tale) == [11, 12, 13, 14, 15]

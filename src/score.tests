@@ -1,7 +1,4 @@
-import ./fixtures { sample_family }
-
-// Any catch from 11 to 15 would produce this tale.
-const sample_story = sample_family.tell(12, [:ada, :bert, :doug], 20)
+import ./fixtures { sample_family, sample_story }
 
 fn ending_for(players: [(Name, Player)]) -> Ending {
   Ending(sample_family, sample_story, Map.of_pairs(players), [])
