@@ -1,4 +1,3 @@
-#!/usr/bin/env python3
 """Plays whole games at many tables of the built server at once, over real sockets.
 
 When a game ends, everything that each player was told is checked against the habits that were
@@ -6,14 +5,13 @@ revealed. The arithmetic here is written from the habits' descriptions, apart fr
 """
 import asyncio
 import math
-import os
 import random
 import re
-import subprocess
+
+from sockets import join
 
 TABLES = 60  # They have one to six players each.
 LOOKS_BACK = 40
-PORT = int(os.environ["PORT"])
 RELATIVES = ["Ada", "Bert", "Cora", "Doug", "Edie"]
 HABITS = {
     "doubles it": lambda n, last: 2 * n,
@@ -29,8 +27,6 @@ HABITS = {
 }
 WORDS = dict(zip(HABITS, "double half five foot digit odd tens dozens minimum top".split()))
 TALE = r" > (.+) > (\d+) \(last fish: (\d+)\)"
-VISIT = b"eve pulls up a chair.\neve has gone home.\n"
-OPENING = b"\n=== The reunion begins ===\n"
 
 
 async def play(table, name, table_size, guesses):
@@ -38,8 +34,7 @@ async def play(table, name, table_size, guesses):
 
     Each hunch's word goes in the table's `guesses`, by player and relative.
     """
-    reader, writer = await asyncio.open_connection("127.0.0.1", PORT)
-    writer.write(f"join {table} {name}\r\n".encode())
+    reader, writer = await join(table, name, line_end="\r\n")
     heard, tellings, bid = "", [], random.randint(1, 65)
     unguessed = random.sample(RELATIVES, 5 if table_size == 6 else random.randint(0, 5))
 
@@ -152,78 +147,6 @@ def check(name, guesses, heard, tellings, bid):
     assert f"\n{line}\n" in heard, heard
 
 
-async def send_huge_line():
-    reader, writer = await asyncio.open_connection("127.0.0.1", PORT)
-    writer.write(b"join flood ann\n" + b"x" * 20_000_000 + b"\nquit\n")
-    heard = await reader.read()
-    assert heard.endswith(b"! That line is too long.\nGoodbye, and tight lines.\n"), heard
-
-
-async def come_and_go(table):
-    for _ in range(5000):
-        visit, visitor = await asyncio.open_connection("127.0.0.1", PORT)
-        visitor.write(f"join {table} eve\nquit\n".encode())
-        assert b"Welcome, eve." in await visit.read()
-        visitor.close()
-
-
-async def come_and_go_during_a_game():
-    reader, writer = await asyncio.open_connection("127.0.0.1", PORT)
-    writer.write(b"join busy ann\nstart\n")
-    await reader.readuntil(b" points)\n")  # That's the end of Ann's prompt.
-    await come_and_go("busy")
-    writer.write(b"quit\n")
-    heard = await reader.read()
-    assert heard == VISIT * 5 + b"Goodbye, and tight lines.\n", heard
-
-
-async def sit_down(table, name):
-    reader, writer = await asyncio.open_connection("127.0.0.1", PORT)
-    writer.write(f"join {table} {name}\n".encode())
-    await reader.readuntil(b"type: start\n")
-    return reader, writer
-
-
-async def start_and_whisper(reader, writer):
-    """Starts a game, and whispers if it's this player's turn. Returns what came before the opening."""
-    writer.write(b"start\n")
-    before = await reader.readuntil(OPENING)
-    await reader.readuntil(b"-inch bass.\n")
-    if (await reader.readline()).startswith(b">> Your turn"):
-        writer.write(b"whisper 17 ada bert\n")
-    return before.removesuffix(OPENING)
-
-
-async def read_slowly_until(reader, text):
-    heard = b""
-    while text not in heard:
-        heard += await reader.read(200)
-        await asyncio.sleep(0.1)
-    return heard
-
-
-async def come_and_go_before_a_game():
-    ann, bob = await sit_down("porch", "ann"), await sit_down("porch", "bob")
-    slow_reading = asyncio.create_task(read_slowly_until(ann[0], b">> Your turn"))
-    await come_and_go("porch")
-    bob_heard, ann_heard = await asyncio.wait_for(asyncio.gather(start_and_whisper(*bob), slow_reading), 5)
-    more = b"People keep coming and going. To see who's here, type: who\n"
-    assert bob_heard == VISIT * 10 + more, bob_heard
-    notices = b"bob pulls up a chair.\n" + VISIT * 9 + b"eve pulls up a chair.\n"
-    assert ann_heard.startswith(notices + more + OPENING), ann_heard
-
-
-async def play_with_a_line_unfinished(size):
-    (reader, writer), bob = await sit_down(f"long{size}", "ann"), await sit_down(f"long{size}", "bob")
-    writer.write(b"x" * size)
-    await writer.drain()
-    await asyncio.sleep(0.2)
-    await asyncio.wait_for(asyncio.gather(start_and_whisper(*bob), reader.readuntil(b" points)\n")), 5)
-    writer.write(b" share 17 ada bert\nshare 9 cora doug\n")
-    assert await reader.readline() == b"! That line is too long.\n"
-    assert (await reader.readline()).startswith(b"ann shares: 9 > Cora > Doug > ")
-
-
 async def play_and_check(table, name, table_size, guesses):
     check(name, guesses, *await play(table, name, table_size, guesses))
 
@@ -235,21 +158,4 @@ async def play_everywhere():
         for table in range(TABLES)
         for seat in range(table % 6 + 1)
     ]
-    await asyncio.wait_for(asyncio.gather(send_huge_line(), come_and_go_during_a_game(), *players), 50)
-
-    # What follows is timed, so it has the server to itself.
-    await asyncio.wait_for(come_and_go_before_a_game(), 50)
-    for size in (300, 1_000_000):
-        await asyncio.wait_for(play_with_a_line_unfinished(size), 50)
-
-
-server = subprocess.Popen(
-    [os.environ["PROGRAM"], "--listen", f"127.0.0.1:{PORT}"], stdout=subprocess.PIPE
-)
-try:
-    assert server.stdout.readline().startswith(b"listening on ")
-    asyncio.run(play_everywhere())
-    server.terminate()
-    assert server.wait(10) == 0
-finally:
-    server.kill()
+    await asyncio.gather(*players)
