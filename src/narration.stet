@@ -30,45 +30,32 @@ pub fn narrate(event: Event, viewer: Name) -> Text {
   }
 }
 
-// Sums up a game from all the events that the viewer has seen: the cast, the clues so far and what
-// the game is waiting for.
+// Sums up a game from all the events that the viewer has seen: the cast, the clues so far, and then
+// what the game is waiting for, or else its ending.
 pub fn notes(events: [Event], viewer: Name) -> Text {
-  var lines: List<Text> = ["=== Your notes ===", cast()]
-  var current_turn: Event? = none
-  for event in events {
-    if is_worth_noting(event) { lines.push(narrate(event, viewer)) }
-
-    // A turn lasts until anything but a hunch happens.
-    if event is not :hunch_made(_) | :hunch_sealed(_, _) {
-      current_turn = if event is :turn_began(_, _, _) { event } else { none }
-    }
-  }
-
-  if current_turn is some(turn) { lines.push(narrate(turn, viewer)) }
-  lines.join("\n")
-}
-
-// Sums up a game that has ended: all that the viewer's notes held but the prompt for a bid, and
-// then the ending.
-pub fn notes_on_last_game(events: [Event], viewer: Name) -> Text {
-  // It ends in the very words that announced the ending.
+  // Looking back ends in the very words that announced the ending.
   claim if events.last() is some(:ended(ending)) {
     result.ends_with(narrate(:ended(ending), viewer))
   }
 
-  var lines: List<Text> = ["=== Your notes on the last game ===", cast()]
+  has_ended = events.last() is some(:ended(_))
+  heading = if has_ended { "=== Your notes on the last game ===" } else { "=== Your notes ===" }
+  var lines: List<Text> = [heading, cast()]
   for at, event in events {
     invariant if at > 0 and events[at - 1] is :ended(_) {
       lines.last() == narrate(events[at - 1], viewer)
     }
 
-    if event is :tale_arrived(tale) {
-      lines.push(tale_announcement(tale))
-    } else if is_worth_noting(event) or event is :ended(_) {
+    if has_ended and event is :tale_arrived(tale) {
+      lines.push(tale_announcement(tale))  // Nobody is asked for a bid any more.
+    } else if is_worth_noting(event) {
       lines.push(narrate(event, viewer))
     }
   }
 
+  // A turn lasts until anything but a hunch happens.
+  latest = events.last_where(event => event is not :hunch_made(_) | :hunch_sealed(_, _))
+  if latest is some(turn) and turn is :turn_began(_, _, _) { lines.push(narrate(turn, viewer)) }
   lines.join("\n")
 }
 
@@ -76,8 +63,8 @@ fn is_worth_noting(event: Event) -> Bool {
   match event {
     :shared(_, _) | :whispered(_, _) | :overheard(_, _) | :tale_arrived(_) => true
     :bid_placed(_, _) | :bid_sealed(_) | :bids_opened(_) | :unwound(_) => true
-    :hunch_made(_) | :hunch_sealed(_, _) => true
-    :began(_, _, _) | :turn_began(_, _, _) | :turn_missed(_) | :ended(_) | :abandoned => false
+    :hunch_made(_) | :hunch_sealed(_, _) | :ended(_) => true
+    :began(_, _, _) | :turn_began(_, _, _) | :turn_missed(_) | :abandoned => false
   }
 }
 

@@ -138,7 +138,7 @@ test "the notes on the last game have its clues and its ending, and ask for noth
     :unwound(sample_family.telling_at(story, 1)),
     ending,
   ]
-  expect notes_on_last_game(events, "ann") == """
+  expect notes(events, "ann") == """
     === Your notes on the last game ===
     {cast()}
     You whisper: 17 > Ada > Bert > 40 (last fish: 20)

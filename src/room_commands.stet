@@ -17,7 +17,7 @@ pub fn Room.run(edit self, name: Name, command: Command) {
     :notes => if old @game is some(game) {
       has_sent(old self, name, narration.notes(game.events_seen_by(name), name), self)
     } else if old @last_game is some(recap) {
-      has_sent(old self, name, narration.notes_on_last_game(recap.events_seen_by(name), name), self)
+      has_sent(old self, name, narration.notes(recap.events_seen_by(name), name), self)
     } else {
       has_sent(old self, name, words.no_game, self)
     }

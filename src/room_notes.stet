@@ -5,7 +5,7 @@ fn Room.show_notes(edit self, name: Name) {
   if @game is some(game) {
     @send(name, narration.notes(game.events_seen_by(name), name))
   } else if @last_game is some(recap) {
-    @send(name, narration.notes_on_last_game(recap.events_seen_by(name), name))
+    @send(name, narration.notes(recap.events_seen_by(name), name))
   } else {
     @send(name, words.no_game)
   }
