@@ -27,13 +27,39 @@ pub type Event =
   | abandoned
 
 // Returns the event without what's private to someone else. The viewer is none for an onlooker.
-pub fn Event.seen_by(self, viewer: Name?) -> Event {
+fn Event.seen_by(self, viewer: Name?) -> Event {
   match self {
     :whispered(player, story) if viewer != player => :overheard(player, story.tale.chain)
     :hunch_made(hunch) if viewer != hunch.player => :hunch_sealed(hunch.player, hunch.relative)
     :bid_placed(player, _) if viewer != player => :bid_sealed(player)
     else => self
   }
+}
+
+// Nobody but its owner sees a whisper, or a bid or a hunch as it was made. Everything else is seen
+// just as it happened.
+pub spec fn is_view_of(seen: [Event], events: [Event], owner: Name?) -> Bool {
+  (every event in seen {
+    match event {
+      :whispered(player, _) | :bid_placed(player, _) => owner == player
+      :hunch_made(hunch) => owner == hunch.player
+      else => true
+    }
+  })
+    and seen.size == events.size
+    and every at, event in events {
+      seen[at] == event
+        or (event is :whispered(player, _) | :bid_placed(player, _) and owner != player)
+        or (event is :hunch_made(hunch)
+          and owner != hunch.player
+          and seen[at] == :hunch_sealed(hunch.player, hunch.relative))
+    }
+}
+
+// A viewer who doesn't own the secrets under their name is only an onlooker.
+pub fn view_of(events: [Event], viewer: Name, is_owner: Bool) -> List<Event> {
+  owner: Name? = if is_owner { viewer } else { none }
+  events.map(event => event.seen_by(owner))
 }
 
 // If the event starts the game's clock afresh, returns how long that then runs.

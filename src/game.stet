@@ -3,7 +3,7 @@
 part game_recap, game_secrecy, proofs/game
 
 import ./deal { Deal }
-import ./event { Event }
+import ./event { Event, is_view_of, view_of }
 import ./family {
   Catch, Chain, Family, Relative, Story, has_at_most_five_tellers, produces, retold,
 }
@@ -266,33 +266,12 @@ pub fn Game.event_count(self) -> Size { @events.size }
 // Returns the events from position `from` on. Someone who takes the name of a player who has left
 // is only an onlooker.
 pub fn Game.events_seen_by(self, viewer: Name, from: Size = 0) -> List<Event> {
-  // Nobody sees another person's whisper or sealed bid.
-  claim every event in result {
-    if event is :whispered(player, _) | :bid_placed(player, _) {
-      player == viewer and @players.has(viewer)
-    }
-  }
-
-  // Nor does anybody see the habit in another person's hunch.
-  claim every event in result {
-    if event is :hunch_made(hunch) { hunch.player == viewer and @players.has(viewer) }
-  }
-
+  claim is_view_of(result, @events[from..], @owner(viewer))
   claim if @keeps_secrets() {
     every event in result { not gives_secrets_away(event) }
   }
 
-  // Everything else is seen just as it happened.
-  claim result.size == @events.size - from and every at, event in @events[from..] {
-    result[at] == event
-      or (event is :whispered(player, _) | :bid_placed(player, _) and @owner(viewer) != player)
-      or (event is :hunch_made(hunch)
-        and @owner(viewer) != hunch.player
-        and result[at] == :hunch_sealed(hunch.player, hunch.relative))
-  }
-
-  player: Name? = if @players.has(viewer) { viewer } else { none }
-  @events[from..].map(event => event.seen_by(player))
+  view_of(@events[from..], viewer, is_owner: @players.has(viewer))
 }
 
 // Takes a turn, by sending a catch through a chain.

@@ -40,27 +40,12 @@ pub fn Game.recap(self) -> Recap? {
 }
 
 pub fn Recap.events_seen_by(self, viewer: Name) -> List<Event> {
+  claim is_view_of(result, @events.value, @owner(viewer))
+
   // Everyone sees the same ending.
   claim result.last() == @events.value.last()
 
-  // Nobody sees another person's whisper, or their bid or hunch as it was made.
-  claim every event in result {
-    match event {
-      :whispered(player, _) | :bid_placed(player, _) => @owner(viewer) == player
-      :hunch_made(hunch) => @owner(viewer) == hunch.player
-      else => true
-    }
-  }
-
-  // Everything else is seen just as it happened.
-  claim result.size == @events.value.size and every at, event in @events.value {
-    result[at] == event
-      or (event is :whispered(player, _) | :bid_placed(player, _) and @owner(viewer) != player)
-      or (event is :hunch_made(hunch) and @owner(viewer) != hunch.player)
-  }
-
-  player: Name? = if @owners.value.has(viewer) { viewer } else { none }
-  @events.value.map(event => event.seen_by(player))
+  view_of(@events.value, viewer, is_owner: @owners.value.has(viewer))
 }
 
 // From now on, whoever goes by this name is only an onlooker.
