@@ -2,12 +2,12 @@
 import net
 import tasks
 import server/listener { Connection }
-import ./command { Command, Mistake }
+import ./command { Mistake }
+import ./line_reader { LineReader, max_line_size }
 import ./reunion { Seat }
 import ./room { JoinRefusal }
 import ./words
 
-const max_line_size = 256
 const max_seated_silence = 1h
 
 pub const options: listener.Options = listener.Options {
@@ -27,7 +27,7 @@ pub fn handle_connection(edit connection: Connection) {
   // Once the table has been told, `dozes_at` is none until the guest sends something.
   connection.idle_timeout = forever
   var dozes_at: MonotonicTime? = Clock.monotonic() + max_seated_silence
-  var is_overlong = false  // The line that's being typed is already too long.
+  var reader = LineReader()
   loop {
     outbox = seat.take_output()
     connection.send(outbox.text)
@@ -37,7 +37,12 @@ pub fn handle_connection(edit connection: Connection) {
     time_left = if dozes_at is some(time) { time - Clock.monotonic() } else { forever }
     if connection.wait_for_input_or(seat.notify(), time_left, () => seat.has_output()) is :input {
       if dozes_at is none { seat.change((edit room) => room.wake(seat.name)) }
-      answer_line(edit connection, seat, edit is_overlong)
+      match reader.read(edit connection, seat) {
+        :whole(line) => answer(seat, line)
+        :too_long => refuse(seat, :line_too_long)
+        :unfinished => {}
+      }
+
       dozes_at = Clock.monotonic() + max_seated_silence
     } else if dozes_at is some(time) and Clock.monotonic() >= time {
       seat.change((edit room) => room.doze(seat.name))
@@ -46,12 +51,14 @@ pub fn handle_connection(edit connection: Connection) {
   }
 }
 
-fn answer_line(edit connection: Connection, seat: Seat, edit is_overlong: Bool) {
-  command = next_command(edit connection, seat, edit is_overlong) catch Mistake(mistake) {
-    return seat.change((edit room) => room.send(seat.name, words.explain_mistake(mistake)))
-  }
+// A blank line gets no answer.
+fn answer(seat: Seat, line: [u8]) {
+  given = command.parse(line) catch mistake { return refuse(seat, mistake) } else return
+  seat.change((edit room) => room.run(seat.name, given))
+}
 
-  if command is some(given) { seat.change((edit room) => room.run(seat.name, given)) }
+fn refuse(seat: Seat, mistake: Mistake) {
+  seat.change((edit room) => room.send(seat.name, words.explain_mistake(mistake)))
 }
 
 // Talks to a newcomer until they've sat down. Returns none if they quit instead.
@@ -75,23 +82,6 @@ fn find_seat(edit connection: Connection) -> Seat? {
 
     connection.send("{reply}\n")
   }
-}
-
-// Returns none for a blank line or an unfinished one, so that no output waits for a line to end.
-fn next_command(edit connection: Connection, seat: Seat, edit is_overlong: Bool) -> Command? {
-  line = connection.read_line_or(
-    max_line_size,
-    seat.notify(),
-    () => seat.has_output(),
-  ) catch :too_long {
-    // One byte of the line is kept, so that the listener goes on timing it as unfinished.
-    connection.skip(connection.buffered().find_or_end('\n') - 1)
-    is_overlong = true
-    return none
-  } else return none
-
-  if replace(edit is_overlong, false) { fail Mistake.line_too_long }
-  command.parse(line)
 }
 
 // The listener calls this whenever a connection ends, unless handle_connection returned normally.
