@@ -3,12 +3,11 @@ import net
 import tasks
 import server/listener { Connection }
 import ./command { Mistake }
-import ./line_reader { LineReader, max_line_size }
+import ./line_reader { Line, LineReader, max_line_size }
 import ./reunion { Seat }
 import ./room { JoinRefusal }
+import ./silent_hour { SilentHour }
 import ./words
-
-const max_seated_silence = 1h
 
 pub const options: listener.Options = listener.Options {
   idle_timeout: 5m,
@@ -23,38 +22,37 @@ pub fn handle_connection(edit connection: Connection) {
   connection.send("{words.greeting}\n")
   seat = find_seat(edit connection) else return connection.send("{words.farewell}\n")
 
-  // What a silent hour leads to is up to the table, so it's timed here and not by the listener.
-  // Once the table has been told, `dozes_at` is none until the guest sends something.
+  // The listener would close a silent connection even during a game, so the hour is timed here.
   connection.idle_timeout = forever
-  var dozes_at: MonotonicTime? = Clock.monotonic() + max_seated_silence
-  var reader = LineReader()
+  var hour = SilentHour.from_now(), reader = LineReader()
   loop {
     outbox = seat.take_output()
     connection.send(outbox.text)
     if outbox.is_last { return }
 
     connection.mark_idle()
-    time_left = if dozes_at is some(time) { time - Clock.monotonic() } else { forever }
-    if connection.wait_for_input_or(seat.notify(), time_left, () => seat.has_output()) is :input {
-      if dozes_at is none { seat.change((edit room) => room.wake(seat.name)) }
-      match reader.read(edit connection, seat) {
-        :whole(line) => answer(seat, line)
-        :too_long => refuse(seat, :line_too_long)
-        :unfinished => {}
-      }
-
-      dozes_at = Clock.monotonic() + max_seated_silence
-    } else if dozes_at is some(time) and Clock.monotonic() >= time {
-      seat.change((edit room) => room.doze(seat.name))
-      dozes_at = none
+    woke_for =
+      connection.wait_for_input_or(seat.notify(), hour.time_left(), () => seat.has_output())
+    if woke_for is :input {
+      hour.wake_if_dozed(seat)
+      answer(seat, reader.read(edit connection, seat))
+      hour = SilentHour.from_now()
+    } else {
+      hour.doze_if_over(seat)
     }
   }
 }
 
-// A blank line gets no answer.
-fn answer(seat: Seat, line: [u8]) {
-  given = command.parse(line) catch mistake { return refuse(seat, mistake) } else return
-  seat.change((edit room) => room.run(seat.name, given))
+fn answer(seat: Seat, line: Line) {
+  match line {
+    :whole(text) => {
+      parsed = command.parse(text) catch mistake { return refuse(seat, mistake) }
+      given = parsed else return  // The line is blank.
+      seat.change((edit room) => room.run(seat.name, given))
+    }
+    :too_long => refuse(seat, :line_too_long)
+    :unfinished => {}
+  }
 }
 
 fn refuse(seat: Seat, mistake: Mistake) {
