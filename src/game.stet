@@ -15,9 +15,7 @@ import ./history {
 }
 import ./hunch { Hunch, is_judged_rightly, lists_each_hunch, pays_first_once }
 import ./name { Name }
-import ./score {
-  Ending, Player, counts_own_hunches, is_fair, is_ranked, lists_each_player, points_earned,
-}
+import ./score { Ending, Player, is_fair, is_ranked, lists_each_player }
 
 pub type Voice = whisper | share
 
@@ -195,12 +193,7 @@ spec fn is_true_of(family: Family, event: Event) -> Bool {
         and is_judged_rightly(family, ending.hunches)
         and pays_first_once(ending.hunches)
         and is_ranked(ending.scores)
-        and every score in ending.scores {
-          is_fair(family, ending.story, score)
-            and counts_own_hunches(score, ending.hunches)
-            and score.points
-              == points_earned(family, ending.story, score.player) + score.hunch_points
-        }
+        and every score in ending.scores { is_fair(family, ending.story, ending.hunches, score) }
     }
     else => true
   }

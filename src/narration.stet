@@ -161,15 +161,15 @@ fn hunch_line(judged: JudgedHunch) -> Text {
 fn right_answers(ending: Ending) -> List<Length> {
   var lengths = ending.right_catches.map(caught => Length(caught))
   for score in ending.scores {
-    if score.verdict is :right and score.player.bid is some(bid) { lengths.push_unique(bid) }
+    if score.verdict == :right and score.player.bid is some(bid) { lengths.push_unique(bid) }
   }
 
   lengths.sorted()
 }
 
 fn score_line(score: Score) -> Text {
-  bid = if score.player.bid is some(length) {
-    "bid {length}, {score.verdict.name} (+{points_for(score.verdict)})"
+  bid = if score.player.bid is some(length) and score.verdict is some(verdict) {
+    "bid {length}, {verdict.name} (+{points_for(verdict)})"
   } else {
     "no bid"
   }

@@ -20,7 +20,7 @@ pub data Player { shares: Size = 0, bid: Length? = none }
 pub data Score {
   name: Name,
   player: Player,
-  verdict: Verdict,
+  verdict: Verdict?,  // This is none for a player with no bid.
   hunch_count: Size,
   hunch_points: Int,
   points: Int,
@@ -36,27 +36,21 @@ pub data Ending {
   scores: List<Score>,
 }
 
-// A player is paid for a right bid exactly when it would produce the tale.
-pub spec fn is_fair(family: Family, story: Story, score: Score) -> Bool {
-  is_right = score.player.bid is some(bid) and produces(family, bid, story.tale)
+// The score has the verdict and the points that README.md gives for this player's bid, shares and
+// hunches. A bid is right exactly when it would produce the tale.
+pub spec fn is_fair(family: Family, story: Story, hunches: [JudgedHunch], score: Score) -> Bool {
   for_bid = score.points - 2 * score.player.shares - score.hunch_points
-  (score.verdict is :right) == is_right and if is_right { for_bid == 10 } else { 0 <= for_bid < 10 }
-}
-
-// The points for a bid and shares, as README.md gives them.
-pub spec fn points_earned(family: Family, story: Story, player: Player) -> Int {
-  for_bid = match player.bid {
-    some(bid) if produces(family, bid, story.tale) => 10
-    some(bid) if story.caught - 3 <= bid <= story.caught + 3 => 4
-    else => 0
+  counts_own_hunches(score, hunches) and match score.player.bid {
+    some(bid) if produces(family, bid, story.tale) => score.verdict == :right and for_bid == 10
+    some(bid) if story.caught - 3 <= bid <= story.caught + 3 =>
+      score.verdict == :close and for_bid == 4
+    some(_) => score.verdict == :wrong and for_bid == 0
+    none => score.verdict is none and for_bid == 0
   }
-
-  2 * player.shares + for_bid
 }
 
-// The score counts all of this player's hunches and nobody else's, at the points that README.md
-// gives.
-pub spec fn counts_own_hunches(score: Score, hunches: [JudgedHunch]) -> Bool {
+// The score counts all of this player's hunches and nobody else's.
+spec fn counts_own_hunches(score: Score, hunches: [JudgedHunch]) -> Bool {
   own = hunches.filter(each => each.hunch.player == score.name)
   score.hunch_count == own.size
     and score.hunch_points == own.sum(each => match each.merit {
@@ -89,12 +83,7 @@ pub fn Ending.new(
   hunches: [Hunch],
 ) -> Ending {
   claim result.family == family and result.story == story
-  claim every score in result.scores { is_fair(family, story, score) }
-  claim every score in result.scores {
-    counts_own_hunches(score, result.hunches)
-      and score.points == points_earned(family, story, score.player) + score.hunch_points
-  }
-
+  claim every score in result.scores { is_fair(family, story, result.hunches, score) }
   claim lists_each_hunch(result.hunches, hunches)
   claim is_judged_rightly(family, result.hunches) and pays_first_once(result.hunches)
   claim lists_each_player(result.scores, players) and is_ranked(result.scores)
@@ -121,19 +110,14 @@ fn score_player(
   player: Player,
   hunches: [JudgedHunch],
 ) -> Score {
-  claim is_fair(family, story, result) and counts_own_hunches(result, hunches)
-  claim result.points == points_earned(family, story, player) + result.hunch_points
+  claim is_fair(family, story, hunches, result)
   claim result.name == name and result.player == player
 
-  verdict: Verdict = if player.bid is some(bid) {
-    grandfather.judge(family, story, bid)
-  } else {
-    :wrong
-  }
-
+  verdict = player.bid.map(bid => grandfather.judge(family, story, bid))
+  bid_points = if verdict is some(given) { points_for(given) } else { 0 }
   own = hunches.filter(each => each.hunch.player == name)
   hunch_points = own.sum(each => each.merit.points)
-  points = player.shares * points_for_share + points_for(verdict) + hunch_points
+  points = player.shares * points_for_share + bid_points + hunch_points
   Score { name, player, verdict, hunch_count: own.size, hunch_points, points }
 }
 
