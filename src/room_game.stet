@@ -74,22 +74,25 @@ fn Guest.with_events(take self, events: [Event], viewer: Name) -> Guest {
   self
 }
 
-// Keeps the game to look back on, sends the dozers home, and starts every count of notices afresh.
+// Keeps the game to look back on, and readies the table for the next.
 fn Room.clear_up_after_game(edit self) {
-  claim @guests.keys() == (old @guests).keys()
-  claim every name, before in old @guests {
-    after_clearing_up(before, @dozers.has(name)) == @guests[name]
-  }
-
   game = @game else panic("a game has just ended")
-  for name, edit guest in @guests {
-    guest.outbox.add_unless_behind(words.how_to_start)
-    guest.notices_between_games = 0
-    if @dozers.has(name) { guest.send_home() }
-  }
-
+  clear_up_guests(edit @guests, @dozers)
   @last_game = game.recap()
   @game = none
   @deadline = none
   @watcher_notices = 0
+}
+
+fn clear_up_guests(edit guests: Map<Name, Guest>, dozers: Set<Name>) {
+  claim guests.keys() == (old guests).keys()
+  claim every name, before in old guests {
+    after_clearing_up(before, dozers.has(name)) == guests[name]
+  }
+
+  for name, edit guest in guests {
+    guest.outbox.add_unless_behind(words.how_to_start)
+    guest.notices_between_games = 0
+    if dozers.has(name) { guest.send_home() }
+  }
 }
