@@ -167,10 +167,8 @@ pub proof fn stay_alike(a: Game, b: Game, one: Change, other: Change, viewer: Na
   }
 
   match one {
-    :tell(_, _, _, _) => telling_stays_alike(a, b, one, other, viewer)
+    :tell(_, _, _, _) | :bid(_, _) | :leave(_) => action_stays_alike(a, b, one, other, viewer)
     :hunch(_, _, _) => hunch_stays_alike(a, b, one, other, viewer)
-    :bid(_, _) => bidding_stays_alike(a, b, one, other, viewer)
-    :leave(_) => leaving_stays_alike(a, b, one, other, viewer)
     :time_out => timeout_stays_alike(a, b, one, other, viewer)
   }
 }

@@ -1,4 +1,4 @@
-// Lemmas for game_secrecy.stet. Each kind of change has its own, to keep the searches short.
+// Lemmas for game_secrecy.stet. They take one kind of change at a time, to keep the searches short.
 part of game
 
 proof fn wait_for_the_same(a: Map<Name, Player>, b: Map<Name, Player>) {
@@ -6,29 +6,35 @@ proof fn wait_for_the_same(a: Map<Name, Player>, b: Map<Name, Player>) {
   claim a.is_empty() == b.is_empty() and awaits_a_bid(a) == awaits_a_bid(b)
 }
 
-proof fn telling_stays_alike(a: Game, b: Game, one: Change, other: Change, viewer: Name) {
+// Telling, bidding and leaving are proved by the same steps.
+proof fn action_stays_alike(a: Game, b: Game, one: Change, other: Change, viewer: Name) {
   require look_alike(a, b, viewer) and changes_look_alike(a, b, one, other, viewer)
-  require one is :tell(_, _, _, _)
+  require one is :tell(_, _, _, _) | :bid(_, _) | :leave(_)
   claim if outcome_of(a, one) is some(left) and outcome_of(b, other) is some(right) {
     outcomes_look_alike(left, right, viewer)
   }
 
   if outcome_of(a, one) is some(left) and outcome_of(b, other) is some(right) {
-    prove left.refusal == right.refusal
+    prove left.refusal == right.refusal by { cases one }
     (c, d) = (left.game, right.game)
-    prove c.turns == d.turns
-    prove c.last_fish == d.last_fish
-    prove players_look_alike(c.players, d.players)
+    prove c.turns == d.turns by { cases one }
+    prove c.last_fish == d.last_fish by { cases one }
+    prove players_look_alike(c.players, d.players) by { cases one }
     wait_for_the_same(c.players, d.players)
-    prove are_at_same_stage(c.phase, d.phase)
-    prove c.events.size == d.events.size
+    prove if one is :leave(_) { are_at_same_stage(c.phase, d.phase) }
+    prove are_at_same_stage(c.phase, d.phase) by { cases one }
+    prove c.events.size == d.events.size by { cases one }
     if announce_the_same(c, d) {
       prove every at in 0..a.events.size {
         events_look_alike(c.events[at], d.events[at], c.owner(viewer))
+      } by {
+        cases one
       }
 
       prove every at in a.events.size..c.events.size {
         events_look_alike(c.events[at], d.events[at], c.owner(viewer))
+      } by {
+        cases one
       }
     }
   }
@@ -49,62 +55,6 @@ proof fn hunch_stays_alike(a: Game, b: Game, one: Change, other: Change, viewer:
 
   if outcome_of(a, one) is some(left) and outcome_of(b, other) is some(right) {
     prove left.refusal == right.refusal
-  }
-}
-
-proof fn bidding_stays_alike(a: Game, b: Game, one: Change, other: Change, viewer: Name) {
-  require look_alike(a, b, viewer) and changes_look_alike(a, b, one, other, viewer)
-  require one is :bid(_, _)
-  claim if outcome_of(a, one) is some(left) and outcome_of(b, other) is some(right) {
-    outcomes_look_alike(left, right, viewer)
-  }
-
-  if outcome_of(a, one) is some(left) and outcome_of(b, other) is some(right) {
-    prove left.refusal == right.refusal
-    (c, d) = (left.game, right.game)
-    prove c.turns == d.turns
-    prove c.last_fish == d.last_fish
-    prove players_look_alike(c.players, d.players)
-    wait_for_the_same(c.players, d.players)
-    prove are_at_same_stage(c.phase, d.phase)
-    prove c.events.size == d.events.size
-    if announce_the_same(c, d) {
-      prove every at in 0..a.events.size {
-        events_look_alike(c.events[at], d.events[at], c.owner(viewer))
-      }
-
-      prove every at in a.events.size..c.events.size {
-        events_look_alike(c.events[at], d.events[at], c.owner(viewer))
-      }
-    }
-  }
-}
-
-proof fn leaving_stays_alike(a: Game, b: Game, one: Change, other: Change, viewer: Name) {
-  require look_alike(a, b, viewer) and changes_look_alike(a, b, one, other, viewer)
-  require one is :leave(_)
-  claim if outcome_of(a, one) is some(left) and outcome_of(b, other) is some(right) {
-    outcomes_look_alike(left, right, viewer)
-  }
-
-  if outcome_of(a, one) is some(left) and outcome_of(b, other) is some(right) {
-    prove left.refusal == right.refusal
-    (c, d) = (left.game, right.game)
-    prove c.turns == d.turns
-    prove c.last_fish == d.last_fish
-    prove players_look_alike(c.players, d.players)
-    wait_for_the_same(c.players, d.players)
-    prove are_at_same_stage(c.phase, d.phase)
-    prove c.events.size == d.events.size
-    if announce_the_same(c, d) {
-      prove every at in 0..a.events.size {
-        events_look_alike(c.events[at], d.events[at], c.owner(viewer))
-      }
-
-      prove every at in a.events.size..c.events.size {
-        events_look_alike(c.events[at], d.events[at], c.owner(viewer))
-      }
-    }
   }
 }
 
