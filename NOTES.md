@@ -38,8 +38,7 @@
 
 ### Playing
 - The order of play is drawn afresh for each game. Points and hunches don't carry over to the next.
-- A turn lasts 2 minutes and is then lost. The bidding lasts 3 minutes, or until everyone has bid. The
-  unwinding pauses for 2 seconds between tellings.
+- The bidding closes as soon as everyone has bid. The unwinding pauses for 2 seconds between tellings.
 - Others see which relatives a whisper went through, but neither number.
 - The last fish is the latest shared tale, or at first the one that the server mentions. A whisper
   doesn't count, since topping it would give it away.
