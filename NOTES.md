@@ -37,7 +37,8 @@
 - A guest who is 32 KB behind isn't reminded to type `start` when a game ends.
 
 ### Playing
-- The order of play is drawn afresh for each game. Points and hunches don't carry over to the next.
+- Turns go round the table, in an order that's drawn afresh for each game. Points and hunches don't carry
+  over to the next.
 - The bidding closes as soon as everyone has bid. The unwinding pauses for 2 seconds between tellings.
 - Others see which relatives a whisper went through, but neither number.
 - The last fish is the latest shared tale, or at first the one that the server mentions. A whisper
@@ -56,10 +57,11 @@
 - It lists the hunches in the order made, between the habits and the scores, and judges them as if a
   leaver's hadn't been made. With none to show it has no such section, and only a player who made any has
   them on their score line.
-- Tied players share the win, and are listed in the order of play. If nobody wins, it says, "Nobody
-  finished above 0. The fish wins."
+- The highest score comes first. Tied players are listed in the order of play, and share a win. If nobody
+  wins, it says, "Nobody finished above 0. The fish wins."
 
 ### `notes`
+- Nobody else hears the reply.
 - It lists hunches in order among the clues, even a leaver's, as in "ann has a hunch about Ada." During a
   turn it ends with the prompt, or with whose turn it is, even after a hunch.
 - After a game, it's headed "=== Your notes on the last game ===". It has all that my notes held at the end
